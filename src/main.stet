@@ -1,0 +1,35 @@
+// dispatcher --listen HOST:PORT [--data DIR]
+//
+// Hands a calibration lab's instruments to its bench technicians. README.md has the protocol.
+import cli
+import net
+import system
+import tasks
+import server/listener
+import server/state_machine
+import ./records { Records }
+import ./talk
+
+data Options is cli.Cli {
+  listen: net.Address,  // where technicians and the front desk connect
+  data: cli.File?,      // the folder that holds the lab's records (data by default)
+}
+
+fn main() {
+  system.private_file_modes()  // so that this machine's other users can't read what it saves
+  options = cli.read<Options>("dispatcher")
+  folder: Path = options.data?.path() else "data"
+  with Records = state_machine.new() { records.run(folder, () => serve(options.listen)) }
+}
+
+fn serve(address: net.Address) {
+  has_listened = listener.serve(
+    address.host,
+    address.port,
+    talk.options,
+    port => Console.line("listening on {address.line_with_port(port)}"),
+    connection => talk.handle_connection(edit connection),
+    talk.send_goodbye,
+  )
+  if not has_listened { tasks.quit(1) }
+}
