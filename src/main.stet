@@ -5,6 +5,7 @@ import cli
 import net
 import system
 import tasks
+import zone
 import server/listener
 import server/state_machine
 import ./records { Records }
@@ -19,16 +20,17 @@ fn main() {
   system.private_file_modes()  // so that this machine's other users can't read what it saves
   options = cli.read<Options>("dispatcher")
   folder: Path = options.data?.path() else "data"
-  with Records = state_machine.new() { records.run(folder, () => serve(options.listen)) }
+  lab_zone = zone.local(system.time_zone())
+  with Records = state_machine.new() { records.run(folder, () => serve(options.listen, lab_zone)) }
 }
 
-fn serve(address: net.Address) {
+fn serve(address: net.Address, lab_zone: zone.Zone) {
   has_listened = listener.serve(
     address.host,
     address.port,
     talk.options,
     port => Console.line("listening on {address.line_with_port(port)}"),
-    connection => talk.handle_connection(edit connection),
+    connection => talk.handle_connection(edit connection, lab_zone),
     talk.send_goodbye,
   )
   if not has_listened { tasks.quit(1) }

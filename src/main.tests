@@ -1,11 +1,20 @@
 // These tests run the real main on a simulated network, disk and clock.
 import tasks
-import server/scenarios { power_loss, set_disk_fault, start, wait, write_bytes }
+import time
+import server/scenarios { move_clock, power_loss, set_disk_fault, start, wait, write_bytes }
 
 with scenarios
 
+// Runs `scenario` against a server whose clock starts at noon on 2027-01-07, in UTC.
 fn with_server(scenario: fn()) {
-  scenarios.run(main, settings: ["--listen", "127.0.0.1:8090"], scenario)
+  scenarios.run(main, settings: ["--listen", "127.0.0.1:8090", "TZ=UTC"], () => {
+    set_clock("2027-01-07T12:00:00Z")
+    scenario()
+  })
+}
+
+fn set_clock(moment: Str) {
+  move_clock((time.parse(moment) else panic("not a time")) - Clock.now())
 }
 
 // Sends a request on the named connection, which stays open, and returns what arrives in a second.
@@ -57,5 +66,58 @@ test "a change that doesn't fit on the disk is refused, and can be sent again" {
     set_disk_fault(:ok)
     wait(5s)
     expect send("desk", "STANDARD mass") == "OK"
+  })
+}
+
+// Has the front desk send requests that all have to succeed.
+fn stock(requests: [Str]) {
+  for request in requests { expect send("desk", request) == "OK" }
+}
+
+test "the queue is in order of deadline, and an overdue instrument has a negative count" {
+  with_server(() => {
+    stock([
+      "STANDARD volt",
+      "INSTRUMENT later volt 2027-02-01",
+      "INSTRUMENT today volt 2027-01-07",
+      "INSTRUMENT overdue volt 2026-12-31",
+    ])
+    expect send("desk", "QUEUE") == """
+      OK 3 of 3
+      overdue volt 2026-12-31 -7
+      today volt 2027-01-07 0
+      later volt 2027-02-01 25
+      """
+    expect send("desk", "QUEUE 2") == "OK 1 of 3\nlater volt 2027-02-01 25"
+  })
+}
+
+test "the count changes at midnight in the lab's time zone" {
+  with_server(() => {
+    stock(["STANDARD volt", "INSTRUMENT meter volt 2027-01-07"])
+    power_loss()
+    start(["TZ=JST-9"])
+
+    set_clock("2027-01-07T14:59:00Z")
+    expect send("tokyo", "QUEUE") == "OK 1 of 1\nmeter volt 2027-01-07 0"
+    wait(1m)
+    expect send("tokyo", "QUEUE") == "OK 1 of 1\nmeter volt 2027-01-07 -1"
+  })
+}
+
+test "an instrument needs a new name, a known standard and a real date" {
+  with_server(() => {
+    stock(["STANDARD volt", "INSTRUMENT meter volt 2027-01-08"])
+    expect send("desk", "INSTRUMENT meter volt 2027-01-09") == "ERR exists"
+    expect send("desk", "INSTRUMENT scale mass 2027-01-09") == "ERR no_standard"
+    for date in ["2027-02-29", "2027-1-9", "2027-01-09T00:00", "10000-01-01", "soon"] {
+      expect send("desk", "INSTRUMENT probe volt {date}") == "ERR bad_date"
+    }
+
+    for skip in ["-1", "x", "9223372036854775807", "9".repeat(30)] {
+      expect send("desk", "QUEUE {skip}") == "ERR bad_number"
+    }
+
+    expect send("desk", "QUEUE") == "OK 1 of 1\nmeter volt 2027-01-08 1"
   })
 }

@@ -1,5 +1,6 @@
 // The names that clients give things. Each kind has its own type, so that two can't be swapped.
 
+pub type InstrumentName = distinct Text where is_name(it)
 pub type StandardName = distinct Text where is_name(it)
 
 const max_name_size = 64

@@ -1,14 +1,33 @@
 // Parses a line into a request. README.md lists them.
-import ./names { StandardName }
+import time
+import ./names { InstrumentName, StandardName }
 import ./refusal { Refusal }
 
-pub type DeskRequest = | add_standard(StandardName)
+pub type DeskRequest =
+  | add_standard(StandardName)
+  | add_instrument(name: InstrumentName, standard: StandardName, deadline: time.Date)
+  | list_queue(skip: Size)
 
 pub fn parse_desk_request(line: [u8]) -> DeskRequest {
   match line.utf8_lossy().words().list() {
     ["STANDARD", name] => :add_standard(parse_standard(name))
+    ["INSTRUMENT", name, standard, deadline] =>
+      :add_instrument(parse_instrument(name), parse_standard(standard), parse_date(deadline))
+    ["QUEUE"] => :list_queue(0)
+    ["QUEUE", skip] => :list_queue(parse_skip(skip))
     else => fail Refusal.bad_command
   }
 }
 
 fn parse_standard(word: Str) -> StandardName { StandardName.of(word) else fail Refusal.bad_name }
+
+fn parse_instrument(word: Str) -> InstrumentName {
+  InstrumentName.of(word) else fail Refusal.bad_name
+}
+
+fn parse_date(word: Str) -> time.Date { time.Date.parse(word) else fail Refusal.bad_date }
+
+fn parse_skip(word: Str) -> Size {
+  number = word.parse_digits(10) else fail Refusal.bad_number
+  Size.of(number) else fail Refusal.bad_number
+}

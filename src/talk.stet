@@ -2,10 +2,13 @@
 import error
 import net
 import tasks
+import zone
 import server/listener
+import ./calendar
 import ./protocol
 import ./records
 import ./refusal { Refusal }
+import ./replies
 
 const max_line_size = 1_024
 
@@ -17,11 +20,11 @@ pub const options: listener.Options = listener.Options {
   limits: tasks.Limits { cpu: :per_slice(10s), memory: 4 << 20 },
 }
 
-pub fn handle_connection(edit connection: listener.Connection) {
+pub fn handle_connection(edit connection: listener.Connection, lab_zone: zone.Zone) {
   loop {
     connection.mark_idle()  // A shutdown doesn't wait for a connection that is between requests.
     line = connection.read_line(max_line_size)
-    reply = respond(line) catch e {
+    reply = respond(line, lab_zone) catch e {
       match e {
         // The client may be speaking another protocol, so its later lines mustn't be run.
         Refusal(:bad_command) => return connection.send("ERR bad_command\n")
@@ -38,9 +41,12 @@ pub fn handle_connection(edit connection: listener.Connection) {
   }
 }
 
-fn respond(line: [u8]) -> Text {
+fn respond(line: [u8], lab_zone: zone.Zone) -> Text {
   match protocol.parse_desk_request(line) {
     :add_standard(name) => records.execute(:add_standard(name))
+    :add_instrument(name, standard, deadline) =>
+      records.execute(:add_instrument(name, standard, deadline))
+    :list_queue(skip) => return replies.queue(records.queue(skip), calendar.today(lab_zone))
   }
 
   "OK"

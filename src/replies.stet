@@ -1,0 +1,19 @@
+// Words the replies. README.md lists them.
+import time
+import ./calendar
+import ./lab { Instrument, Page }
+
+pub fn queue(page: Page<Instrument>, today: time.Date) -> Text {
+  listing(page.total, page.rows.map(instrument => describe(instrument, today)))
+}
+
+fn listing(total: Size, lines: [Text]) -> Text {
+  var reply = "OK {lines.size} of {total}"
+  for line in lines { reply.add("\n{line}") }
+  reply
+}
+
+fn describe(instrument: Instrument, today: time.Date) -> Text {
+  days = calendar.days_left(today, instrument.deadline)
+  "{instrument.name} {instrument.standard} {instrument.deadline} {days}"
+}
