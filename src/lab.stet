@@ -4,7 +4,7 @@
 // before its first edit.
 import bytes { Bytes }
 import time
-import ./names { InstrumentName, StandardName }
+import ./names { InstrumentName, StandardName, Technician }
 import ./refusal { Refusal }
 
 const max_standards = 10_000
@@ -22,9 +22,18 @@ pub data Instrument {
 // brings every deadline nearer by the same amount.
 fn Instrument.rank(self) -> (Int, Int) { (@deadline.day_number(), @arrival) }
 
+// A standard that's out on a bench. `instrument` is none once that has been finished or put back.
+pub data Loan { technician: Technician, instrument: InstrumentName? }
+
+// What one technician has.
+pub type Bench = idle | working(Instrument) | holding(StandardName)
+
+// `instruments` has all that aren't finished, even those on a bench, so one that's put back keeps
+// its place. A standard is free unless it's in `loans`.
 pub type Lab {
   pub readonly standards: Set<StandardName> = Set(),
   pub readonly instruments: Map<InstrumentName, Instrument> = Map(),
+  pub readonly loans: Map<StandardName, Loan> = Map(),
   arrivals: Int = 0,
 }
 
@@ -53,6 +62,67 @@ pub fn Lab.add_instrument(
   @arrivals += 1
 }
 
+// ## The benches
+
+pub fn Lab.bench(self, technician: Technician) -> Bench {
+  for standard, loan in @loans {
+    if loan.technician != technician { continue }
+    name = loan.instrument else return :holding(standard)
+    return :working(@instruments.get(name) else panic("an instrument on a bench is on record"))
+  }
+
+  :idle
+}
+
+// This also rules out an instrument that's on a bench, since its standard is there with it.
+fn Lab.can_hand_out(self, instrument: Instrument) -> Bool { not @loans.has(instrument.standard) }
+
+pub fn Lab.has_work(self) -> Bool {
+  @instruments.any((_, instrument) => @can_hand_out(instrument))
+}
+
+fn Lab.most_urgent(self) -> Instrument? {
+  var best: Instrument? = none
+  for _, instrument in @instruments {
+    if best is some(rival) and rival.rank() <= instrument.rank() { continue }
+    if @can_hand_out(instrument) { best = instrument }
+  }
+
+  best
+}
+
+// Gives a technician the most urgent instrument whose standard is free, and reserves that standard.
+// Returns none if there's no such instrument.
+pub fn Lab.hand_out(edit self, technician: Technician) -> Instrument? {
+  if @bench(technician) is not :idle { fail Refusal.busy }
+  instrument = try @most_urgent()
+  @loans[instrument.standard] = Loan { technician, instrument: instrument.name }
+  instrument
+}
+
+// Takes an unfinished instrument off its bench, and back into the queue. The standard stays out.
+pub fn Lab.put_back(edit self, technician: Technician, name: InstrumentName) {
+  instrument = @instruments.get(name) else fail Refusal.not_yours
+  if @loans.get(instrument.standard) != Loan { technician, instrument: name } {
+    fail Refusal.not_yours
+  }
+
+  @loans[instrument.standard] = Loan { technician, instrument: none }
+}
+
+// Takes a finished instrument off its bench, and off the records. The standard stays out.
+pub fn Lab.finish(edit self, technician: Technician, name: InstrumentName) {
+  @put_back(technician, name)
+  @instruments.swap_remove(name)
+}
+
+pub fn Lab.return_standard(edit self, technician: Technician, standard: StandardName) {
+  loan = @loans.get(standard) else fail Refusal.not_yours
+  if loan.technician != technician { fail Refusal.not_yours }
+  if loan.instrument is not none { fail Refusal.unfinished }
+  @loans.swap_remove(standard)
+}
+
 // ## Listings
 
 // Some of a listing's rows, and how many it has in all.
@@ -64,7 +134,13 @@ fn page_of<Row: Copy + Owned>(rows: [Row], skip: Size) -> Page<Row> {
 
 // The instruments that are waiting for a technician, most urgent first.
 pub fn Lab.queue(self, skip: Size) -> Page<Instrument> {
-  var waiting = @instruments.values()
+  var waiting = @instruments.filter_map(
+    (name, instrument) => if @loans.get(instrument.standard)?.instrument == name {
+      none
+    } else {
+      instrument
+    }
+  )
   waiting.sort_by(instrument => instrument.rank())
   page_of(waiting, skip)
 }

@@ -1,3 +1,5 @@
+import random
+
 fn date(text: Str) -> time.Date { time.Date.parse(text) else panic("not a date") }
 
 test "instruments rank by deadline, and then by which was added first" {
@@ -20,4 +22,163 @@ test "a listing shows a thousand rows at a time" {
   expect lab.queue(0).rows.size == 1_000 and lab.queue(0).total == 1_001
   expect lab.queue(1_000).rows.map(row => Text(row.name)) == ["i1000"]
   expect lab.queue(5_000).rows.is_empty()
+}
+
+test "an instrument is passed over until its standard is returned, even once the work is done" {
+  var lab = Lab.new()
+  lab.add_standard("volt")
+  lab.add_standard("mass")
+  lab.add_instrument("meter", "volt", date("2027-01-01"))
+  lab.add_instrument("probe", "volt", date("2027-01-02"))
+  lab.add_instrument("scale", "mass", date("2027-01-03"))
+
+  expect lab.hand_out("ann")?.name == "meter"
+  expect lab.hand_out("bob")?.name == "scale"
+  lab.finish("ann", "meter")
+  expect lab.hand_out("cy") is none
+  expect lab.hand_out("ann") fails :busy
+
+  lab.return_standard("ann", "volt")
+  expect lab.hand_out("cy")?.name == "probe"
+}
+
+// ## A plain model, written from SPEC.md and NOTES.md
+
+// With so few names and days, random steps often collide and tie.
+type Person = ann | bob | cy
+type Reference = volt | mass | heat
+type Item = meter | probe | scale | gauge | oven
+type Offset = Int where -2 <= it <= 2
+
+type Step =
+  | add_standard(Reference)
+  | add_instrument(Item, Reference, Offset)
+  | hand_out(Person)
+  | finish(Person, Item)
+  | put_back(Person, Item)
+  | return_standard(Person, Reference)
+
+data Entry { item: Item, needs: Reference, days_left: Offset, holder: Person? = none }
+
+// `entries` are in the order that they were added.
+data Model {
+  shelf: List<Reference> = [],
+  out: List<(Reference, Person)> = [],
+  entries: List<Entry> = [],
+}
+
+fn Model.knows(self, reference: Reference) -> Bool {
+  @shelf.has(reference) or @out.any(pair => pair.0 == reference)
+}
+
+fn Model.queue(self) -> List<Entry> {
+  @entries.filter(entry => entry.holder is none).sorted_by(entry => entry.days_left)
+}
+
+fn Model.next(self) -> Entry? { @queue().filter(entry => @shelf.has(entry.needs)).first() }
+
+fn Model.position_on_bench(self, person: Person, item: Item) -> Int {
+  @entries.find_where(entry => entry.item == item and entry.holder == person)
+    else fail Refusal.not_yours
+}
+
+fn Model.run(edit self, step: Step) {
+  match step {
+    :add_standard(reference) => {
+      if @knows(reference) { fail Refusal.exists }
+      @shelf.push(reference)
+    }
+    :add_instrument(item, needs, days_left) => {
+      if @entries.any(entry => entry.item == item) { fail Refusal.exists }
+      if not @knows(needs) { fail Refusal.no_standard }
+      @entries.push(Entry { item, needs, days_left })
+    }
+    :hand_out(person) => {
+      if @out.any(pair => pair.1 == person) { fail Refusal.busy }
+      next = @next() else return
+      @shelf.retain(reference => reference != next.needs)
+      @out.push((next.needs, person))
+      for edit entry in @entries {
+        if entry.item == next.item { entry.holder = person }
+      }
+    }
+    :finish(person, item) => _ = @entries.remove(@position_on_bench(person, item))
+    :put_back(person, item) => @entries[@position_on_bench(person, item)].holder = none
+    :return_standard(person, reference) => {
+      at = @out.find((reference, person)) else fail Refusal.not_yours
+      if @entries.any(entry => entry.holder == person) { fail Refusal.unfinished }
+      @shelf.push(@out.remove(at).0)
+    }
+  }
+}
+
+fn Model.bench(self, person: Person) -> Text {
+  if @entries.first_where(entry => entry.holder == person) is some(entry) {
+    return "{entry.item.name} and {entry.needs.name}"
+  }
+
+  if @out.first_where(pair => pair.1 == person) is some(pair) { pair.0.name } else { "" }
+}
+
+fn Lab.run(edit self, step: Step) {
+  match step {
+    :add_standard(reference) => @add_standard(StandardName(reference.name))
+    :add_instrument(item, needs, days_left) => {
+      deadline = date("2027-01-01").plus_days(days_left) else panic("the offset is small")
+      @add_instrument(InstrumentName(item.name), StandardName(needs.name), deadline)
+    }
+    :hand_out(person) => _ = @hand_out(Technician(person.name))
+    :finish(person, item) => @finish(Technician(person.name), InstrumentName(item.name))
+    :put_back(person, item) => @put_back(Technician(person.name), InstrumentName(item.name))
+    :return_standard(person, reference) =>
+      @return_standard(Technician(person.name), StandardName(reference.name))
+  }
+}
+
+fn contents(bench: Bench) -> Text {
+  match bench {
+    :idle => ""
+    :working(instrument) => "{instrument.name} and {instrument.standard}"
+    :holding(standard) => "{standard}"
+  }
+}
+
+fn refusal_of(action: fn() fails Refusal) -> Refusal? {
+  action() catch reason { return reason }
+  none
+}
+
+fn take_step(edit lab: Lab, edit model: Model, step: Step) {
+  expect refusal_of(() => lab.run(step)) == refusal_of(() => model.run(step))
+  expect lab.has_work() == (model.next() is not none)
+  expect lab.queue(0).rows.map(row => Text(row.name))
+    == model.queue().map(entry => Text(entry.item.name))
+  for person in Person.all {
+    expect contents(lab.bench(Technician(person.name))) == model.bench(person)
+  }
+}
+
+test "the lab agrees with the model, from empty" (steps: List<Step>) {
+  var lab = Lab.new(), model = Model {}
+  for step in steps { take_step(edit lab, edit model, step) }
+}
+
+// Most random steps are refused, so this takes many, to get instruments through their whole cycle.
+test "the lab agrees with the model over a long day" (seed: u32) {
+  var lab = Lab.new(), model = Model {}, rng = random.new(seed)
+  for _ in 0..300 {
+    person = Person.all[rng.below(3)]
+    reference = Reference.all[rng.below(3)]
+    item = Item.all[rng.below(5)]
+    step: Step = match rng.below(6) {
+      0 => :add_standard(reference)
+      1 => :add_instrument(item, reference, rng.below(5) - 2)
+      2 => :hand_out(person)
+      3 => :finish(person, item)
+      4 => :put_back(person, item)
+      else => :return_standard(person, reference)
+    }
+
+    take_step(edit lab, edit model, step)
+  }
 }

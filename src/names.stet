@@ -2,6 +2,7 @@
 
 pub type InstrumentName = distinct Text where is_name(it)
 pub type StandardName = distinct Text where is_name(it)
+pub type Technician = distinct Text where is_name(it)
 
 const max_name_size = 64
 
