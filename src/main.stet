@@ -8,6 +8,7 @@ import tasks
 import zone
 import server/listener
 import server/state_machine
+import ./floor { Floor }
 import ./records { Records }
 import ./talk
 
@@ -21,7 +22,9 @@ fn main() {
   options = cli.read<Options>("dispatcher")
   folder: Path = options.data?.path() else "data"
   lab_zone = zone.local(system.time_zone())
-  with Records = state_machine.new() { records.run(folder, () => serve(options.listen, lab_zone)) }
+  with Records = state_machine.new(), Floor = floor.State.new() {
+    records.run(folder, () => serve(options.listen, lab_zone))
+  }
 }
 
 fn serve(address: net.Address, lab_zone: zone.Zone) {
@@ -32,6 +35,7 @@ fn serve(address: net.Address, lab_zone: zone.Zone) {
     port => Console.line("listening on {address.line_with_port(port)}"),
     connection => talk.handle_connection(edit connection, lab_zone),
     talk.send_goodbye,
+    background: floor.watch_for_work,
   )
   if not has_listened { tasks.quit(1) }
 }

@@ -1,7 +1,9 @@
 // These tests run the real main on a simulated network, disk and clock.
 import tasks
 import time
-import server/scenarios { move_clock, power_loss, set_disk_fault, start, wait, write_bytes }
+import server/scenarios {
+  checkpoint, close, move_clock, power_loss, send_sigterm, set_disk_fault, start, wait, write_bytes,
+}
 
 with scenarios
 
@@ -21,6 +23,12 @@ fn set_clock(moment: Str) {
 fn send(connection: Str, request: Str) -> Text {
   write_bytes(connection, "{request}\n", 1s).bytes().utf8_lossy().trim_end()
 }
+
+fn receive(connection: Str) -> Text {
+  write_bytes(connection, "", 1s).bytes().utf8_lossy().trim_end()
+}
+
+// ## The front desk
 
 test "a standard is added once, and survives a power failure" {
   with_server(() => {
@@ -119,5 +127,103 @@ test "an instrument needs a new name, a known standard and a real date" {
     }
 
     expect send("desk", "QUEUE") == "OK 1 of 1\nmeter volt 2027-01-08 1"
+  })
+}
+
+// ## Waiting for an instrument
+
+// Signs each technician in, on a connection with their name.
+fn sign_in(technicians: [Str]) {
+  for name in technicians { expect send(name, "HELLO {name}") == "OK idle" }
+}
+
+test "technicians are served in the order that they began waiting, and not that they connected" {
+  with_server(() => {
+    stock(["STANDARD volt", "STANDARD mass", "STANDARD heat"])
+    sign_in(["cy", "bob", "ann"])
+    for name in ["ann", "bob", "cy"] { expect send(name, "NEXT") == "" }
+    close("desk")  // It would time out, unlike a technician's connection.
+    wait(1h, jumps: 10)
+
+    stock(["INSTRUMENT meter volt 2027-01-09", "INSTRUMENT scale mass 2027-01-05"])
+    expect receive("ann") == "OK working meter volt 2027-01-09 2"
+    expect receive("bob") == "OK working scale mass 2027-01-05 -2"
+    expect receive("cy") == ""
+  })
+}
+
+test "an instrument whose standard is out is passed over, however overdue it is" {
+  with_server(() => {
+    stock(["STANDARD volt", "STANDARD mass", "INSTRUMENT scale mass 2027-03-01"])
+    stock(["INSTRUMENT probe volt 2026-01-08", "INSTRUMENT meter volt 2026-01-07"])
+    sign_in(["ann", "bob", "cy"])
+    expect send("ann", "NEXT") == "OK working meter volt 2026-01-07 -365"
+    expect send("bob", "NEXT") == "OK working scale mass 2027-03-01 53"
+    expect send("cy", "NEXT") == ""
+    expect send("ann", "NEXT") == "ERR busy"
+    expect send("desk", "QUEUE") == "OK 1 of 1\nprobe volt 2026-01-08 -364"
+  })
+}
+
+test "a technician has one connection, and a connection has one technician" {
+  with_server(() => {
+    expect send("ann", "NEXT") == "ERR no_hello"
+    sign_in(["ann"])
+    expect send("ann", "HELLO bob") == "ERR signed_in"
+    expect send("other", "HELLO ann") == "ERR name_in_use"
+    expect send("other", "HELLO bob") == "OK idle"
+  })
+}
+
+test "when technicians ask at once, one standard goes to just one of them" {
+  with_server(() => {
+    stock(["STANDARD volt", "INSTRUMENT meter volt 2027-01-07", "INSTRUMENT probe volt 2027-01-08"])
+    names: List<Text> = ["ann", "bob", "cy"]
+    sign_in(["ann", "bob", "cy"])
+    replies = simulate(only: [], () => tasks.map(names, name => send(name, "NEXT")))
+    expect replies.sorted() == ["", "", "OK working meter volt 2027-01-07 0"]
+  })
+}
+
+// Sends a request, and moves on without waiting for its reply.
+fn post(connection: Str, request: Str) {
+  expect write_bytes(connection, "{request}\n", 100ms).bytes().is_empty()
+}
+
+// Ann's instrument takes a while to save. Meanwhile it looks as if there's work for Bob, and then
+// there really is some just before Cy asks.
+test "nobody passes a technician who is waiting on a slow disk" {
+  with_server(() => {
+    stock(["STANDARD volt", "STANDARD mass", "INSTRUMENT meter volt 2027-01-07"])
+    sign_in(["ann", "bob", "cy"])
+    set_disk_fault(:slow(1s))
+    simulate(only: [], () => {
+      post("ann", "NEXT")
+      post("bob", "NEXT")
+      post("desk", "INSTRUMENT scale mass 2027-01-07")
+      post("cy", "NEXT")
+      wait(10s)
+    })
+
+    expect receive("ann") == "OK working meter volt 2027-01-07 0"
+    expect receive("bob") == "OK working scale mass 2027-01-07 0"
+    expect receive("cy") == ""
+  })
+}
+
+test "a shutdown tells those who are waiting, and work is still assigned after it" {
+  with_server(() => {
+    stock(["STANDARD volt", "INSTRUMENT meter volt 2027-01-07"])
+    sign_in(["ann", "bob"])
+    expect send("ann", "NEXT") == "OK working meter volt 2027-01-07 0"
+    expect send("bob", "NEXT") == ""
+
+    since = checkpoint()
+    send_sigterm()
+    expect since.exit_codes() == [0]
+    expect receive("bob") == "ERR stopping"
+
+    start([])
+    expect send("ann-again", "HELLO ann") == "OK working meter volt 2027-01-07 0"
   })
 }

@@ -1,20 +1,24 @@
 // Parses a line into a request. README.md lists them.
 import time
-import ./names { InstrumentName, StandardName }
+import ./names { InstrumentName, StandardName, Technician }
 import ./refusal { Refusal }
 
-pub type DeskRequest =
+pub type Request =
   | add_standard(StandardName)
   | add_instrument(name: InstrumentName, standard: StandardName, deadline: time.Date)
   | list_queue(skip: Size)
+  | hello(Technician)
+  | next
 
-pub fn parse_desk_request(line: [u8]) -> DeskRequest {
+pub fn parse(line: [u8]) -> Request {
   match line.utf8_lossy().words().list() {
     ["STANDARD", name] => :add_standard(parse_standard(name))
     ["INSTRUMENT", name, standard, deadline] =>
       :add_instrument(parse_instrument(name), parse_standard(standard), parse_date(deadline))
     ["QUEUE"] => :list_queue(0)
     ["QUEUE", skip] => :list_queue(parse_skip(skip))
+    ["HELLO", name] => :hello(parse_technician(name))
+    ["NEXT"] => :next
     else => fail Refusal.bad_command
   }
 }
@@ -24,6 +28,8 @@ fn parse_standard(word: Str) -> StandardName { StandardName.of(word) else fail R
 fn parse_instrument(word: Str) -> InstrumentName {
   InstrumentName.of(word) else fail Refusal.bad_name
 }
+
+fn parse_technician(word: Str) -> Technician { Technician.of(word) else fail Refusal.bad_name }
 
 fn parse_date(word: Str) -> time.Date { time.Date.parse(word) else fail Refusal.bad_date }
 

@@ -1,44 +1,79 @@
 // Keeps the Lab across restarts. Every change is a command, which is on disk before it's answered.
 import bytes { Bytes }
 import error
+import tasks
 import time
 import server/state_machine
-import ./lab { Instrument, Lab, Page }
-import ./names { InstrumentName, StandardName }
+import ./lab { Bench, Instrument, Lab, Page }
+import ./names { InstrumentName, StandardName, Technician }
 import ./refusal { Refusal }
 
 pub type Command =
   | add_standard(StandardName)
   | add_instrument(name: InstrumentName, standard: StandardName, deadline: time.Date)
+  | hand_out(Technician)
 
 pub Command is Bytes
 
-pub type Query = | queue(skip: Size)
-pub type Finding = | queue(Page<Instrument>)
+pub type Query = queue(skip: Size) | bench(Technician) | has_work
+pub type Finding = queue(Page<Instrument>) | bench(Bench) | has_work(Bool)
 
-pub shared port Records = state_machine.Machine<Lab, Command, Query, (), Refusal, Finding>
+// A command's answer is the instrument that it handed out, if any.
+pub shared port Records = state_machine.Machine<Lab, Command, Query, Instrument?, Refusal, Finding>
 
 // Loads the lab from `folder`, and takes commands for as long as `serve` runs.
 pub fn run(folder: Path, serve: concurrent fn() fails error.Error) {
   state_machine.run(Records, folder, Lab.new, execute: apply, look_up: find, serve: serve)
 }
 
-pub fn execute(command: Command) { state_machine.execute(Records, command) }
+// Is woken after each command.
+pub fn changes() -> tasks.Notify { state_machine.on_change() }
 
-pub fn queue(skip: Size) -> Page<Instrument> {
-  :queue(page) = state_machine.look_up(Records, :queue(skip))
-  page
-}
+// ## Commands
 
-fn apply(edit state: Lab, command: Command) {
+fn apply(edit state: Lab, command: Command) -> Instrument? {
   match command {
     :add_standard(name) => state.add_standard(name)
     :add_instrument(name, standard, deadline) => state.add_instrument(name, standard, deadline)
+    :hand_out(technician) => return state.hand_out(technician)
   }
+
+  none
 }
+
+pub fn add_standard(name: StandardName) { _ = state_machine.execute(Records, :add_standard(name)) }
+
+pub fn add_instrument(name: InstrumentName, standard: StandardName, deadline: time.Date) {
+  _ = state_machine.execute(Records, :add_instrument(name, standard, deadline))
+}
+
+pub fn hand_out(technician: Technician) -> Instrument? {
+  state_machine.execute(Records, :hand_out(technician))
+}
+
+// ## Queries
 
 fn find(state: Lab, query: Query) -> Finding {
   match query {
     :queue(skip) => :queue(state.queue(skip))
+    :bench(technician) => :bench(state.bench(technician))
+    :has_work => :has_work(state.has_work())
   }
+}
+
+const wrong_finding = "a finding has the same case as its query"
+
+pub fn queue(skip: Size) -> Page<Instrument> {
+  :queue(page) = state_machine.look_up(Records, :queue(skip)) else panic(wrong_finding)
+  page
+}
+
+pub fn bench(technician: Technician) -> Bench {
+  :bench(found) = state_machine.look_up(Records, :bench(technician)) else panic(wrong_finding)
+  found
+}
+
+pub fn has_work() -> Bool {
+  :has_work(found) = state_machine.look_up(Records, :has_work) else panic(wrong_finding)
+  found
 }

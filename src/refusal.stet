@@ -7,6 +7,9 @@ pub type Refusal =
   | no_standard  // The lab has no standard by that name.
   | exists       // The lab already has one by that name.
   | full         // The lab has reached its limit for these.
+  | no_hello     // Only a technician can do that, so say HELLO first.
+  | signed_in    // This connection has already said HELLO.
+  | name_in_use  // That technician is on another connection.
   | busy         // The technician still has an instrument or a standard.
   | not_yours    // The technician doesn't have that instrument or standard.
   | unfinished   // The standard's instrument is still on the bench.

@@ -1,7 +1,15 @@
 // Words the replies. README.md lists them.
 import time
 import ./calendar
-import ./lab { Instrument, Page }
+import ./lab { Bench, Instrument, Page }
+
+pub fn bench(contents: Bench, today: time.Date) -> Text {
+  match contents {
+    :idle => "OK idle"
+    :working(instrument) => "OK working {describe(instrument, today)}"
+    :holding(standard) => "OK holding {standard}"
+  }
+}
 
 pub fn queue(page: Page<Instrument>, today: time.Date) -> Text {
   listing(page.total, page.rows.map(instrument => describe(instrument, today)))

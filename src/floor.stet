@@ -1,0 +1,116 @@
+// Who is connected, and who is waiting in line. None of this is saved, since a restart ends every
+// connection.
+must only panic explicitly
+
+import error
+import tasks
+import server/listener
+import server/waiters
+import ./lab { Instrument }
+import ./names { Technician }
+import ./records
+import ./refusal { Refusal }
+
+// There's one line, since every technician in it is idle and can take any instrument.
+const line = "work"
+const retry_delay = 500ms
+
+pub shared port Floor = State { sign_in, sign_out, is_first, answer_waiter, set_has_work }
+
+pub type State {
+  connected: Set<Technician> = Set(),
+  waiting: waiters.Waiters = waiters.Waiters.new(),
+  // A copy of the records' answer, which can lag. It only says when the first in line should ask.
+  has_work: Bool = false,
+}
+
+pub fn State.new() -> State { State {} }
+
+// ## Signing in
+
+// The right to act as a technician, which one connection has at a time. So nobody has two places in
+// line, and nothing else changes their bench. It's released however the connection ends.
+pub unique type Badge { pub readonly technician: Technician } cleanup Floor.sign_out(technician)
+
+fn State.sign_in(edit self, technician: Technician) -> Badge? {
+  if @connected.add(technician) { Badge { technician } } else { none }
+}
+
+fn State.sign_out(edit self, technician: Technician) { @connected.swap_remove(technician) }
+
+// ## The line
+
+// At most one waiter is let through at a time, so the first in line gets the most urgent
+// instrument.
+fn turns(has_work: Bool) -> Size {
+  if has_work { 1 } else { 0 }
+}
+
+fn State.answer_waiter(edit self, query: waiters.Query) -> waiters.Reply {
+  available = turns(@has_work)
+  @waiting.answer(query, _ => available)
+}
+
+fn State.set_has_work(edit self, has_work: Bool) {
+  @has_work = has_work
+  @waiting.wake(line, turns(has_work))
+}
+
+fn State.is_first(self, session: tasks.UnitId) -> Bool { @waiting.first(line) == session }
+
+type Turn = served(Instrument) | refused(Refusal) | failed(error.Error)
+
+// Waits in line for as long as it takes, and returns the instrument that's handed out.
+pub fn wait_for_instrument(edit connection: listener.Connection, badge: Badge) -> Instrument {
+  turn = waiters.wait_in_queue(
+    edit connection,
+    [line],
+    forever,
+    waiters.WaitOptions {},
+    query => Floor.answer_waiter(query),
+    _ => take_turn(badge.technician),
+  ) else fail listener.EndReason.draining
+
+  match turn {
+    :served(instrument) => instrument
+    :refused(reason) => fail reason
+    :failed(failure) => fail failure
+  }
+}
+
+// Returns none to go on waiting, in the same place.
+fn take_turn(technician: Technician) -> Turn? {
+  // A newcomer to an empty line is offered a turn before it has joined. It has to join first, or
+  // a later one could pass it while it waits for the disk.
+  if not Floor.is_first(tasks.current_unit()) { return none }
+
+  instrument = records.hand_out(technician) catch e {
+    match e {
+      Refusal(reason) => return :refused(reason)
+      error.Error(failure) => {
+        if not failure.had_no_effect() { return :failed(failure) }
+
+        // The disk may be full, which shouldn't cost anyone their place.
+        _ = tasks.sleep(retry_delay)
+        none
+      }
+    }
+  }
+
+  :served(try instrument)
+}
+
+// Tells the line whether there's work, after every change to the records, until it's canceled.
+pub fn watch_for_work() {
+  while not tasks.is_canceled() {
+    records.changes().watch(watch => {
+      has_work = records.has_work() catch _ {
+        _ = tasks.sleep(retry_delay)
+        return
+      }
+
+      Floor.set_has_work(has_work)
+      _ = watch.wait()
+    })
+  }
+}
