@@ -227,3 +227,66 @@ test "a shutdown tells those who are waiting, and work is still assigned after i
     expect send("ann-again", "HELLO ann") == "OK working meter volt 2027-01-07 0"
   })
 }
+
+// ## Finishing and returning
+
+// Gives Ann the meter, and has Bob wait for the probe, which needs the same standard.
+fn with_bob_waiting(scenario: fn()) {
+  with_server(() => {
+    stock(["STANDARD volt", "INSTRUMENT meter volt 2027-01-07", "INSTRUMENT probe volt 2027-01-08"])
+    sign_in(["ann", "bob"])
+    expect send("ann", "NEXT") == "OK working meter volt 2027-01-07 0"
+    expect send("bob", "NEXT") == ""
+    scenario()
+  })
+}
+
+test "a standard is reserved until it's returned, and not just until the work is done" {
+  with_bob_waiting(() => {
+    expect send("ann", "RETURN volt") == "ERR unfinished"
+    expect send("ann", "DONE meter") == "OK holding volt"
+    expect send("ann", "NEXT") == "ERR busy"
+    expect receive("bob") == ""
+
+    expect send("ann", "RETURN volt") == "OK idle"
+    expect receive("bob") == "OK working probe volt 2027-01-08 1"
+  })
+}
+
+test "a technician who returns a standard and asks in the same breath goes to the back" {
+  with_bob_waiting(() => {
+    replies = simulate(only: [], () => send("ann", "DONE meter\nRETURN volt\nNEXT"))
+    expect replies == "OK holding volt\nOK idle"
+    expect receive("bob") == "OK working probe volt 2027-01-08 1"
+  })
+}
+
+test "an instrument that's put back keeps its rank" {
+  with_bob_waiting(() => {
+    expect send("ann", "PUTBACK meter") == "OK holding volt"
+    expect send("ann", "DONE meter") == "ERR not_yours"
+    expect send("ann", "RETURN volt") == "OK idle"
+    expect receive("bob") == "OK working meter volt 2027-01-07 0"
+  })
+}
+
+test "nobody can report on someone else's bench" {
+  with_bob_waiting(() => {
+    sign_in(["cy"])
+    for request in ["DONE meter", "PUTBACK meter", "RETURN volt"] {
+      expect send("cy", request) == "ERR not_yours"
+      expect send("desk", request) == "ERR no_hello"
+    }
+
+    expect send("ann", "DONE probe") == "ERR not_yours"
+    expect receive("bob") == ""
+  })
+}
+
+test "an instrument can be added again once it's finished, and not before" {
+  with_bob_waiting(() => {
+    expect send("desk", "INSTRUMENT meter volt 2028-01-07") == "ERR exists"
+    expect send("ann", "DONE meter") == "OK holding volt"
+    expect send("desk", "INSTRUMENT meter volt 2028-01-07") == "OK"
+  })
+}

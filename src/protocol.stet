@@ -1,6 +1,7 @@
 // Parses a line into a request. README.md lists them.
 import time
 import ./names { InstrumentName, StandardName, Technician }
+import ./records { Report }
 import ./refusal { Refusal }
 
 pub type Request =
@@ -9,6 +10,7 @@ pub type Request =
   | list_queue(skip: Size)
   | hello(Technician)
   | next
+  | report(Report)
 
 pub fn parse(line: [u8]) -> Request {
   match line.utf8_lossy().words().list() {
@@ -19,6 +21,9 @@ pub fn parse(line: [u8]) -> Request {
     ["QUEUE", skip] => :list_queue(parse_skip(skip))
     ["HELLO", name] => :hello(parse_technician(name))
     ["NEXT"] => :next
+    ["DONE", name] => :report(:finished(parse_instrument(name)))
+    ["PUTBACK", name] => :report(:put_back(parse_instrument(name)))
+    ["RETURN", name] => :report(:returned(parse_standard(name)))
     else => fail Refusal.bad_command
   }
 }

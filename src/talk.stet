@@ -81,6 +81,11 @@ fn respond(
       current.bench = :working(floor.wait_for_instrument(edit connection, current.badge))
       replies.bench(current.bench, calendar.today(lab_zone))
     }
+    :report(news) => {
+      edit current = session else fail Refusal.no_hello
+      current.bench = records.report(current.badge.technician, news)
+      replies.bench(current.bench, calendar.today(lab_zone))
+    }
   }
 }
 
