@@ -15,7 +15,14 @@ import ./refusal { Refusal }
 const line = "work"
 const retry_delay = 500ms
 
-pub shared port Floor = State { sign_in, sign_out, is_first, answer_waiter, set_has_work }
+pub shared port Floor = State {
+  sign_in,
+  sign_out,
+  is_first,
+  count_waiting,
+  answer_waiter,
+  set_has_work,
+}
 
 pub type State {
   connected: Set<Technician> = Set(),
@@ -57,6 +64,8 @@ fn State.set_has_work(edit self, has_work: Bool) {
 }
 
 fn State.is_first(self, session: tasks.UnitId) -> Bool { @waiting.first(line) == session }
+
+fn State.count_waiting(self) -> Int { @waiting.count() }
 
 type Turn = served(Instrument) | refused(Refusal) | failed(error.Error)
 

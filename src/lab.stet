@@ -144,3 +144,11 @@ pub fn Lab.queue(self, skip: Size) -> Page<Instrument> {
   waiting.sort_by(instrument => instrument.rank())
   page_of(waiting, skip)
 }
+
+// A standard is free if it has no loan.
+pub data Whereabouts { standard: StandardName, loan: Loan? }
+
+// Where each standard is, in the order that they were added.
+pub fn Lab.whereabouts(self, skip: Size) -> Page<Whereabouts> {
+  page_of(@standards.map(standard => Whereabouts { standard, loan: @loans.get(standard) }), skip)
+}

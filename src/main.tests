@@ -290,3 +290,18 @@ test "an instrument can be added again once it's finished, and not before" {
     expect send("desk", "INSTRUMENT meter volt 2028-01-07") == "OK"
   })
 }
+
+test "the desk can see where each standard is, and how many technicians are waiting" {
+  with_bob_waiting(() => {
+    stock(["STANDARD mass"])
+    expect send("desk", "STANDARDS") == "OK 2 of 2\nvolt out ann meter\nmass free"
+    expect send("desk", "STANDARDS 1") == "OK 1 of 2\nmass free"
+    expect send("desk", "WAITING") == "OK 1"
+
+    expect send("ann", "DONE meter") == "OK holding volt"
+    expect send("desk", "STANDARDS") == "OK 2 of 2\nvolt out ann\nmass free"
+    expect send("ann", "RETURN volt") == "OK idle"
+    expect send("desk", "STANDARDS") == "OK 2 of 2\nvolt out bob probe\nmass free"
+    expect send("desk", "WAITING") == "OK 0"
+  })
+}

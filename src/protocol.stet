@@ -8,6 +8,8 @@ pub type Request =
   | add_standard(StandardName)
   | add_instrument(name: InstrumentName, standard: StandardName, deadline: time.Date)
   | list_queue(skip: Size)
+  | list_standards(skip: Size)
+  | count_waiting
   | hello(Technician)
   | next
   | report(Report)
@@ -19,6 +21,9 @@ pub fn parse(line: [u8]) -> Request {
       :add_instrument(parse_instrument(name), parse_standard(standard), parse_date(deadline))
     ["QUEUE"] => :list_queue(0)
     ["QUEUE", skip] => :list_queue(parse_skip(skip))
+    ["STANDARDS"] => :list_standards(0)
+    ["STANDARDS", skip] => :list_standards(parse_skip(skip))
+    ["WAITING"] => :count_waiting
     ["HELLO", name] => :hello(parse_technician(name))
     ["NEXT"] => :next
     ["DONE", name] => :report(:finished(parse_instrument(name)))

@@ -4,7 +4,7 @@ import error
 import tasks
 import time
 import server/state_machine
-import ./lab { Bench, Instrument, Lab, Page }
+import ./lab { Bench, Instrument, Lab, Page, Whereabouts }
 import ./names { InstrumentName, StandardName, Technician }
 import ./refusal { Refusal }
 
@@ -19,8 +19,13 @@ pub type Command =
 
 pub Command is Bytes
 
-pub type Query = queue(skip: Size) | bench(Technician) | has_work
-pub type Finding = queue(Page<Instrument>) | bench(Bench) | has_work(Bool)
+pub type Query = queue(skip: Size) | standards(skip: Size) | bench(Technician) | has_work
+
+pub type Finding =
+  | queue(Page<Instrument>)
+  | standards(Page<Whereabouts>)
+  | bench(Bench)
+  | has_work(Bool)
 
 // A technician's command is answered with their bench as it then is, and the desk's with none.
 pub shared port Records = state_machine.Machine<Lab, Command, Query, Bench?, Refusal, Finding>
@@ -85,6 +90,7 @@ pub fn report(technician: Technician, news: Report) -> Bench {
 fn find(state: Lab, query: Query) -> Finding {
   match query {
     :queue(skip) => :queue(state.queue(skip))
+    :standards(skip) => :standards(state.whereabouts(skip))
     :bench(technician) => :bench(state.bench(technician))
     :has_work => :has_work(state.has_work())
   }
@@ -94,6 +100,11 @@ const wrong_finding = "a finding has the same case as its query"
 
 pub fn queue(skip: Size) -> Page<Instrument> {
   :queue(page) = state_machine.look_up(Records, :queue(skip)) else panic(wrong_finding)
+  page
+}
+
+pub fn standards(skip: Size) -> Page<Whereabouts> {
+  :standards(page) = state_machine.look_up(Records, :standards(skip)) else panic(wrong_finding)
   page
 }
 

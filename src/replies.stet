@@ -1,7 +1,7 @@
 // Words the replies. README.md lists them.
 import time
 import ./calendar
-import ./lab { Bench, Instrument, Page }
+import ./lab { Bench, Instrument, Page, Whereabouts }
 
 pub fn bench(contents: Bench, today: time.Date) -> Text {
   match contents {
@@ -15,6 +15,8 @@ pub fn queue(page: Page<Instrument>, today: time.Date) -> Text {
   listing(page.total, page.rows.map(instrument => describe(instrument, today)))
 }
 
+pub fn standards(page: Page<Whereabouts>) -> Text { listing(page.total, page.rows.map(locate)) }
+
 fn listing(total: Size, lines: [Text]) -> Text {
   var reply = "OK {lines.size} of {total}"
   for line in lines { reply.add("\n{line}") }
@@ -24,4 +26,10 @@ fn listing(total: Size, lines: [Text]) -> Text {
 fn describe(instrument: Instrument, today: time.Date) -> Text {
   days = calendar.days_left(today, instrument.deadline)
   "{instrument.name} {instrument.standard} {instrument.deadline} {days}"
+}
+
+fn locate(row: Whereabouts) -> Text {
+  loan = row.loan else return "{row.standard} free"
+  instrument = loan.instrument else return "{row.standard} out {loan.technician}"
+  "{row.standard} out {loan.technician} {instrument}"
 }

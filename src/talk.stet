@@ -67,6 +67,8 @@ fn respond(
       "OK"
     }
     :list_queue(skip) => replies.queue(records.queue(skip), calendar.today(lab_zone))
+    :list_standards(skip) => replies.standards(records.standards(skip))
+    :count_waiting => "OK {Floor.count_waiting()}"
     :hello(technician) => {
       if session is not none { fail Refusal.signed_in }
       badge = Floor.sign_in(technician) else fail Refusal.name_in_use
