@@ -17,7 +17,7 @@ data Options is cli.Cli {
   data: cli.File?,      // the folder that holds the lab's records (data by default)
 }
 
-fn main() {
+pub fn main() {
   system.private_file_modes()  // so that this machine's other users can't read what it saves
   options = cli.read<Options>("dispatcher")
   folder: Path = options.data?.path() else "data"
