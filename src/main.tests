@@ -305,3 +305,115 @@ test "the desk can see where each standard is, and how many technicians are wait
     expect send("desk", "WAITING") == "OK 0"
   })
 }
+
+// ## Failures
+//
+// `simulate` runs a test many times, each with a different fault inside it: a crash, a power loss,
+// a full disk or a failed sync, at each write and sync in turn.
+
+// Hangs up the connections, which may be broken, and lets the server recover.
+fn settle(connections: [Str]) {
+  for name in connections { close(name) }
+  wait(10s)
+}
+
+test "whatever fails, an instrument that was confirmed is kept" {
+  with_server(() => {
+    stock(["STANDARD volt"])
+    reply = simulate(() => send("desk", "INSTRUMENT meter volt 2028-01-07"))
+    settle(["desk"])
+
+    queue = send("desk", "QUEUE")
+    expect queue == "OK 1 of 1\nmeter volt 2028-01-07 365"
+      or (queue == "OK 0 of 0" and reply != "OK")
+  })
+}
+
+test "whatever fails, an instrument is in one place, and stays with whoever was told it's theirs" {
+  with_server(() => {
+    stock(["STANDARD volt", "INSTRUMENT meter volt 2027-01-07"])
+    sign_in(["ann", "bob"])
+    (to_ann, to_bob) = simulate(() => (send("ann", "NEXT"), send("bob", "NEXT")))
+    settle(["ann", "bob", "desk"])
+
+    job = "OK working meter volt 2027-01-07 0"
+    ann_has_it = send("ann", "HELLO ann") == job
+    bob_has_it = send("bob", "HELLO bob") == job
+    is_queued = send("desk", "QUEUE") != "OK 0 of 0"
+    expect [ann_has_it, bob_has_it, is_queued].count(is_there => is_there) == 1
+    expect (ann_has_it or to_ann != job) and (bob_has_it or to_bob != job)
+  })
+}
+
+test "whatever fails, a standard is on one bench, and a confirmed report is kept" {
+  with_bob_waiting(() => {
+    (done, returned, to_bob) =
+      simulate(() => (send("ann", "DONE meter"), send("ann", "RETURN volt"), receive("bob")))
+    settle(["ann", "bob", "desk"])
+
+    stages: List<Text> = ["out ann meter", "out ann", "free", "out bob probe"]
+    place = send("desk", "STANDARDS").trim_prefix("OK 1 of 1\nvolt ")
+    stage = stages.find(place) else panic("the standard is somewhere else")
+    if done == "OK holding volt" { expect stage >= 1 }
+    if returned == "OK idle" { expect stage >= 2 }
+    if to_bob.starts_with("OK") { expect stage == 3 }
+  })
+}
+
+test "a full disk costs nobody their place in line" {
+  with_server(() => {
+    stock(["STANDARD volt", "INSTRUMENT meter volt 2027-01-07"])
+    sign_in(["ann", "bob"])
+    set_disk_fault(:full)
+    for name in ["ann", "bob"] { expect send(name, "NEXT") == "" }
+    wait(30s)
+    expect send("desk", "WAITING") == "OK 2"
+
+    set_disk_fault(:ok)
+    wait(5s)
+    expect receive("ann") == "OK working meter volt 2027-01-07 0"
+    expect receive("bob") == ""
+  })
+}
+
+test "a return that the disk refuses doesn't release the standard" {
+  with_bob_waiting(() => {
+    expect send("ann", "DONE meter") == "OK holding volt"
+    set_disk_fault(:full)
+    expect send("ann", "RETURN volt") == "ERR try_later"
+    set_disk_fault(:ok)
+    wait(5s)
+    expect receive("bob") == ""
+
+    expect send("ann", "RETURN volt") == "OK idle"
+    expect receive("bob") == "OK working probe volt 2027-01-08 1"
+  })
+}
+
+test "a technician who hangs up while their instrument is being saved finds it on returning" {
+  with_server(() => {
+    stock(["STANDARD volt", "INSTRUMENT meter volt 2027-01-07"])
+    sign_in(["ann", "bob"])
+    set_disk_fault(:slow(1s))
+    post("ann", "NEXT")
+    close("ann")
+    post("bob", "NEXT")
+    wait(5s)
+
+    expect receive("bob") == ""
+    expect send("ann", "HELLO ann") == "OK working meter volt 2027-01-07 0"
+  })
+}
+
+test "a technician who hangs up behind a slow disk gets nothing" {
+  with_bob_waiting(() => {
+    sign_in(["cy"])
+    expect send("cy", "NEXT") == ""
+    expect send("ann", "DONE meter") == "OK holding volt"
+    set_disk_fault(:slow(1s))
+    post("ann", "RETURN volt")
+    close("bob")
+    wait(5s)
+    expect receive("cy") == "OK working probe volt 2027-01-08 1"
+  })
+}
