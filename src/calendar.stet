@@ -6,5 +6,9 @@ import zone
 pub fn today(lab_zone: zone.Zone) -> time.Date { lab_zone.to_local(Clock.now()).date }
 
 pub fn days_left(today: time.Date, deadline: time.Date) -> Int {
+  // **The count is negative exactly when the instrument is overdue.**
+  claim (result < 0) == (deadline < today)
+  claim result == deadline.day_number() - today.day_number()
+
   time.days_between(today, deadline)
 }

@@ -89,6 +89,8 @@ pub fn wait_for_instrument(edit connection: listener.Connection, badge: Badge) -
 
 // Returns none to go on waiting, in the same place.
 fn take_turn(technician: Technician) -> Turn? {
+  claim before records.hand_out(_) { last Floor.is_first returned true }
+
   // A newcomer to an empty line is offered a turn before it has joined. It has to join first, or
   // a later one could pass it while it waits for the disk.
   if not Floor.is_first(tasks.current_unit()) { return none }

@@ -2,6 +2,8 @@
 //
 // The state machine doesn't roll a refused command back, so each method makes all of its checks
 // before its first edit.
+must only panic explicitly
+
 import bytes { Bytes }
 import time
 import ./names { InstrumentName, StandardName, Technician }
@@ -36,6 +38,32 @@ pub type Lab {
   pub readonly loans: Map<StandardName, Loan> = Map(),
   arrivals: Int = 0,
 }
+  claim every name, instrument in @instruments { instrument.name == name }
+
+  // **An instrument on a bench has its own standard there with it.**
+  claim every standard, loan in @loans {
+    if loan.instrument is some(name) { @instruments.get(name)?.standard == standard }
+  }
+
+  // **No instrument is on two benches,** and no technician has two standards.
+  // allow(slow-guard): It's only tested at startup, and there's at most one loan for each standard.
+  claim every standard, loan in @loans {
+    every other_standard, other in @loans {
+      standard == other_standard
+        or (loan.technician != other.technician
+          and (loan.instrument is none or loan.instrument != other.instrument))
+    }
+  }
+
+  // **A standard stays with its technician until it's returned.**
+  claim every method except [return_standard] {
+    every standard, loan in old @loans { @loans.get(standard)?.technician == loan.technician }
+  }
+
+  // **An instrument stays on record, unchanged, until it's finished.**
+  claim every method except [finish] {
+    every name, instrument in old @instruments { @instruments.get(name) == instrument }
+  }
 
 pub Lab is Bytes
 
@@ -44,6 +72,8 @@ pub fn Lab.new() -> Lab { Lab {} }
 // ## The front desk
 
 pub fn Lab.add_standard(edit self, name: StandardName) {
+  claim if fails { identical(self, old self) }
+
   if @standards.has(name) { fail Refusal.exists }
   if @standards.size >= max_standards { fail Refusal.full }
   @standards.add(name)
@@ -55,6 +85,13 @@ pub fn Lab.add_instrument(
   standard: StandardName,
   deadline: time.Date,
 ) {
+  claim if fails { identical(self, old self) }
+  claim if succeeds {
+    @instruments.get(name) is some(added)
+      and added.standard == standard
+      and added.deadline == deadline
+  }
+
   if @instruments.has(name) { fail Refusal.exists }
   if not @standards.has(standard) { fail Refusal.no_standard }
   if @instruments.size >= max_instruments { fail Refusal.full }
@@ -64,7 +101,24 @@ pub fn Lab.add_instrument(
 
 // ## The benches
 
+spec fn Lab.is_idle(self, technician: Technician) -> Bool {
+  every _, loan in @loans { loan.technician != technician }
+}
+
+spec fn Lab.has_on_bench(self, technician: Technician, name: InstrumentName) -> Bool {
+  any _, loan in @loans { loan.technician == technician and loan.instrument == name }
+}
+
 pub fn Lab.bench(self, technician: Technician) -> Bench {
+  claim (result is :idle) == @is_idle(technician)
+  claim if result is :working(instrument) {
+    @has_on_bench(technician, instrument.name) and @instruments.get(instrument.name) == instrument
+  }
+
+  claim if result is :holding(standard) {
+    @loans.get(standard) == Loan { technician, instrument: none }
+  }
+
   for standard, loan in @loans {
     if loan.technician != technician { continue }
     name = loan.instrument else return :holding(standard)
@@ -78,6 +132,8 @@ pub fn Lab.bench(self, technician: Technician) -> Bench {
 fn Lab.can_hand_out(self, instrument: Instrument) -> Bool { not @loans.has(instrument.standard) }
 
 pub fn Lab.has_work(self) -> Bool {
+  claim result == any _, instrument in @instruments { not @loans.has(instrument.standard) }
+
   @instruments.any((_, instrument) => @can_hand_out(instrument))
 }
 
@@ -94,6 +150,30 @@ fn Lab.most_urgent(self) -> Instrument? {
 // Gives a technician the most urgent instrument whose standard is free, and reserves that standard.
 // Returns none if there's no such instrument.
 pub fn Lab.hand_out(edit self, technician: Technician) -> Instrument? {
+  claim succeeds == (old self).is_idle(technician)
+  claim if fails { identical(self, old self) }
+
+  // **An idle technician gets nothing only if every instrument's standard is out.**
+  claim if succeeds and result is none {
+    identical(self, old self)
+      and every _, instrument in @instruments { @loans.has(instrument.standard) }
+  }
+
+  // **What's handed out had a free standard, which is now reserved, and was on nobody's bench.**
+  claim if succeeds and result is some(given) {
+    (old @instruments).get(given.name) == given
+      and not (old @loans).has(given.standard)
+      and @loans.get(given.standard) == Loan { technician, instrument: given.name }
+      and every _, loan in old @loans { loan.instrument != given.name }
+  }
+
+  // **Anything with an earlier deadline was passed over only because its standard was out.**
+  claim if succeeds and result is some(given) {
+    every _, other in old @instruments {
+      if other.deadline < given.deadline { (old @loans).has(other.standard) }
+    }
+  }
+
   if @bench(technician) is not :idle { fail Refusal.busy }
   instrument = try @most_urgent()
   @loans[instrument.standard] = Loan { technician, instrument: instrument.name }
@@ -102,6 +182,9 @@ pub fn Lab.hand_out(edit self, technician: Technician) -> Instrument? {
 
 // Takes an unfinished instrument off its bench, and back into the queue. The standard stays out.
 pub fn Lab.put_back(edit self, technician: Technician, name: InstrumentName) {
+  claim succeeds == (old self).has_on_bench(technician, name)
+  claim if succeeds { not @has_on_bench(technician, name) } else { identical(self, old self) }
+
   instrument = @instruments.get(name) else fail Refusal.not_yours
   if @loans.get(instrument.standard) != Loan { technician, instrument: name } {
     fail Refusal.not_yours
@@ -112,11 +195,24 @@ pub fn Lab.put_back(edit self, technician: Technician, name: InstrumentName) {
 
 // Takes a finished instrument off its bench, and off the records. The standard stays out.
 pub fn Lab.finish(edit self, technician: Technician, name: InstrumentName) {
+  claim succeeds == (old self).has_on_bench(technician, name)
+  claim if succeeds { not @instruments.has(name) } else { identical(self, old self) }
+  claim every other: InstrumentName {
+    other == name or @instruments.get(other) == (old @instruments).get(other)
+  }
+
   @put_back(technician, name)
   @instruments.swap_remove(name)
 }
 
 pub fn Lab.return_standard(edit self, technician: Technician, standard: StandardName) {
+  // **Only its holder can return a standard,** and that frees no other.
+  claim succeeds == ((old @loans).get(standard) == Loan { technician, instrument: none })
+  claim if succeeds { not @loans.has(standard) } else { identical(self, old self) }
+  claim every other: StandardName {
+    other == standard or @loans.get(other) == (old @loans).get(other)
+  }
+
   loan = @loans.get(standard) else fail Refusal.not_yours
   if loan.technician != technician { fail Refusal.not_yours }
   if loan.instrument is not none { fail Refusal.unfinished }
