@@ -1,0 +1,115 @@
+// Runs the built server on real sockets, with as many standards and instruments as it allows and
+// hundreds of technicians, through a kill and a clean stop. PROGRAM and PORT are set by the runner.
+import exec
+import net
+import settings
+import tasks
+import server/listener
+
+const standard_count = 10_000
+const instrument_count = 100_000
+const desk_count = 200
+const technician_count = 300
+
+unique type Client { socket: net.Conn, connection: listener.Connection }
+
+fn connect(port: net.Port) -> Client {
+  socket = net.connect("127.0.0.1", port)
+  connection = listener.wrap_outgoing(socket.id(), 60s)
+  Client { socket, connection }
+}
+
+fn Client.receive(edit self) -> Text { @connection.read_line(1_024).utf8_lossy() }
+
+fn Client.ask(edit self, request: Str) -> Text {
+  @connection.send("{request}\n")
+  @receive()
+}
+
+fn check(reply: Str, start: Str) {
+  if reply.starts_with(start) { return }
+  Log.line("expected {start}, but got {reply}")
+  panic("wrong reply")
+}
+
+// Every name is as long as it may be.
+fn name(kind: Str, number: Int) -> Text { "{kind}{number.zero_pad(63)}" }
+
+// Later instruments are more urgent, and the last ones need different standards.
+fn add_instrument(number: Int) -> Text {
+  year = 9_999 - number / 12
+  month = 12 - number % 12
+  "INSTRUMENT {name("i", number)} {name("s", number % standard_count)} {year}-{month.zero_pad(2)}-01"
+}
+
+fn add_all(port: net.Port, count: Int, request: fn(Int) -> Text) {
+  requests = List.filled_by(count, request)
+  tasks.map(requests.chunks(count / desk_count).list(), batch => {
+    var desk = connect(port)
+    for line in batch { check(desk.ask(line), "OK") }
+  })
+}
+
+fn start(port: net.Port) -> exec.Child {
+  program = Env.get("PROGRAM") else panic("PROGRAM isn't set")
+  command = exec.any_program(program, ["--listen", "127.0.0.1:{port}"])
+  :started(server) = exec.start(command, exec.Start { output: :pipe, error: :inherit })
+    else panic("the server didn't start")
+  if Exec.stream(server, :output)?.next() is none { panic("the server didn't start") }
+  server
+}
+
+fn fill(port: net.Port) {
+  add_all(port, standard_count, number => "STANDARD {name("s", number)}")
+  add_all(port, instrument_count, add_instrument)
+
+  var desk = connect(port)
+  check(desk.ask("STANDARD extra"), "ERR full")
+  check(desk.ask("INSTRUMENT extra {name("s", 0)} 2027-01-07"), "ERR full")
+  check(desk.ask("STANDARDS 9000"), "OK 1000 of 10000")
+  for _ in 0..1_000 { check(desk.receive(), "s") }
+  check(desk.ask("QUEUE 99000"), "OK 1000 of 100000")
+  for number in reverse 0..1_000 { check(desk.receive(), name("i", number)) }
+}
+
+// The reply that gives the technician with this number their instrument.
+fn working(number: Int) -> Text { "OK working {name("i", instrument_count - 1 - number)} " }
+
+fn hand_out(port: net.Port) {
+  for number in 0..technician_count {
+    var technician = connect(port)
+    check(technician.ask("HELLO {name("t", number)}"), "OK idle")
+    check(technician.ask("NEXT"), working(number))
+  }
+}
+
+fn finish(port: net.Port) {
+  tasks.map_index(technician_count, number => {
+    instrument = instrument_count - 1 - number
+    var technician = connect(port)
+    check(technician.ask("HELLO {name("t", number)}"), working(number))
+    check(technician.ask("DONE {name("i", instrument)}"), "OK holding")
+    check(technician.ask("RETURN {name("s", instrument % standard_count)}"), "OK idle")
+  })
+}
+
+fn stop(take server: exec.Child) {
+  if exec.stop(server, :term, 30s) is not :exited(0) { panic("the server didn't stop cleanly") }
+}
+
+fn main() {
+  port = settings.port("PORT") else panic("PORT isn't set")
+  first = start(port)
+  fill(port)
+  hand_out(port)
+  _ = exec.stop(first, :kill, 10s)
+
+  second = start(port)
+  finish(port)
+  stop(second)
+
+  third = start(port)
+  var desk = connect(port)
+  check(desk.ask("QUEUE 100000"), "OK 0 of {instrument_count - technician_count}")
+  stop(third)
+}
