@@ -12,3 +12,12 @@
 4. An instrument is never held by two technicians at once.
 5. Days until a deadline are counted by the calendar, so an overdue instrument has a negative count and ranks first.
 6. Nothing that the server has confirmed is lost, through a hang-up, a restart or a power failure.
+
+## Other rules
+- Instruments with the same deadline go out in the order that they were added, and one that's put back keeps its rank.
+- A technician begins waiting when their whole `NEXT` line is read. Hanging up, closing the sending side or a restart ends the wait, and the next one starts at the back.
+- A full disk pauses the line, and nobody loses their place.
+- An instrument is assigned once that's saved, even if the reply never arrives. `HELLO` shows it.
+- A finished instrument is forgotten, so its name can be added again for the next recall. The desk can't edit or remove an instrument or a standard.
+- Names are compared exactly, so `dmm-7` and `DMM-7` are two instruments.
+- A connection that hasn't said `HELLO` is closed after ten silent minutes. A technician's isn't, though one that has died is dropped within about three minutes, and their name is in use until then.
