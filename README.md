@@ -53,5 +53,5 @@ These are about the lab's records, in src/lab.stet and src/calendar.stet.
 ## What's only tested
 - That technicians are served in the order that they began waiting, and are woken when there's work. It's proved only that a waiting technician is given an instrument after a check that they're first in line.
 - That confirmed changes survive hang-ups, crashes, power failures and a bad disk.
-- Parsing, the replies and listings, that each request reaches the right rule, the order of equal deadlines, and today's date in the lab's time zone.
+- Parsing, the replies and listings, which additions the desk may make, that each request reaches the right rule, the order of equal deadlines, and today's date in the lab's time zone.
 - The largest lab, which test/run.stet puts through the built server.
