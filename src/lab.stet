@@ -60,6 +60,18 @@ pub type Lab {
     every standard, loan in old @loans { @loans.get(standard)?.technician == loan.technician }
   }
 
+  // **An instrument stays on its bench until it's finished or put back.**
+  claim every method except [finish, put_back] {
+    every standard, loan in old @loans { loan.instrument is none or @loans.get(standard) == loan }
+  }
+
+  // **Nothing gets onto a bench unless it's handed out.**
+  claim every method except [hand_out] {
+    every standard, loan in @loans {
+      (old @loans).has(standard) and (loan.instrument is none or (old @loans).get(standard) == loan)
+    }
+  }
+
   // **An instrument stays on record, unchanged, until it's finished.**
   claim every method except [finish] {
     every name, instrument in old @instruments { @instruments.get(name) == instrument }
@@ -109,6 +121,16 @@ spec fn Lab.has_on_bench(self, technician: Technician, name: InstrumentName) -> 
   any _, loan in @loans { loan.technician == technician and loan.instrument == name }
 }
 
+// Everyone else has just what they had `before`.
+spec fn Lab.keeps_other_benches(self, before: Lab, technician: Technician) -> Bool {
+  (every standard, loan in before.loans {
+    loan.technician == technician or @loans.get(standard) == loan
+  })
+    and every standard, loan in @loans {
+      loan.technician == technician or before.loans.get(standard) == loan
+    }
+}
+
 pub fn Lab.bench(self, technician: Technician) -> Bench {
   claim (result is :idle) == @is_idle(technician)
   claim if result is :working(instrument) {
@@ -138,6 +160,15 @@ pub fn Lab.has_work(self) -> Bool {
 }
 
 fn Lab.most_urgent(self) -> Instrument? {
+  claim (result is none) == every _, instrument in @instruments { @loans.has(instrument.standard) }
+  claim if result is some(found) {
+    @instruments.get(found.name) == found and not @loans.has(found.standard)
+  }
+
+  claim if result is some(found) {
+    every _, other in @instruments { @loans.has(other.standard) or found.rank() <= other.rank() }
+  }
+
   var best: Instrument? = none
   for _, instrument in @instruments {
     if best is some(rival) and rival.rank() <= instrument.rank() { continue }
@@ -151,6 +182,7 @@ fn Lab.most_urgent(self) -> Instrument? {
 // Returns none if there's no such instrument.
 pub fn Lab.hand_out(edit self, technician: Technician) -> Instrument? {
   claim succeeds == (old self).is_idle(technician)
+  claim @keeps_other_benches(old self, technician)
   claim if fails { identical(self, old self) }
 
   // **An idle technician gets nothing only if every instrument's standard is out.**
@@ -184,6 +216,7 @@ pub fn Lab.hand_out(edit self, technician: Technician) -> Instrument? {
 pub fn Lab.put_back(edit self, technician: Technician, name: InstrumentName) {
   claim succeeds == (old self).has_on_bench(technician, name)
   claim if succeeds { not @has_on_bench(technician, name) } else { identical(self, old self) }
+  claim @keeps_other_benches(old self, technician)
 
   instrument = @instruments.get(name) else fail Refusal.not_yours
   if @loans.get(instrument.standard) != Loan { technician, instrument: name } {
@@ -197,6 +230,7 @@ pub fn Lab.put_back(edit self, technician: Technician, name: InstrumentName) {
 pub fn Lab.finish(edit self, technician: Technician, name: InstrumentName) {
   claim succeeds == (old self).has_on_bench(technician, name)
   claim if succeeds { not @instruments.has(name) } else { identical(self, old self) }
+  claim @keeps_other_benches(old self, technician)
   claim every other: InstrumentName {
     other == name or @instruments.get(other) == (old @instruments).get(other)
   }
