@@ -40,6 +40,10 @@ pub type Lab {
 }
   claim every name, instrument in @instruments { instrument.name == name }
 
+  // **Every instrument's standard is on record,** and so is every standard that's out.
+  claim every _, instrument in @instruments { @standards.has(instrument.standard) }
+  claim every standard, _ in @loans { @standards.has(standard) }
+
   // **An instrument on a bench has its own standard there with it.**
   claim every standard, loan in @loans {
     if loan.instrument is some(name) { @instruments.get(name)?.standard == standard }
@@ -53,6 +57,17 @@ pub type Lab {
         or (loan.technician != other.technician
           and (loan.instrument is none or loan.instrument != other.instrument))
     }
+  }
+
+  // **A standard, once added, stays on record.**
+  claim every method {
+    every standard in old @standards { @standards.has(standard) }
+  }
+
+  // **Only the desk's additions put anything on record.**
+  claim every method except [add_standard] { identical(@standards, old @standards) }
+  claim every method except [add_instrument] {
+    every name, _ in @instruments { (old @instruments).has(name) }
   }
 
   // **A standard stays with its technician until it's returned.**
@@ -79,12 +94,27 @@ pub type Lab {
 
 pub Lab is Bytes
 
-pub fn Lab.new() -> Lab { Lab {} }
+pub fn Lab.new() -> Lab {
+  claim result.standards.is_empty() and result.instruments.is_empty() and result.loans.is_empty()
+
+  Lab {}
+}
 
 // ## The front desk
 
+// These repeat README.md's limits, so that a slip in a constant above can't change them too.
+spec fn Lab.accepts_standard(self, name: StandardName) -> Bool {
+  not @standards.has(name) and @standards.size < 10_000
+}
+
+spec fn Lab.accepts_instrument(self, name: InstrumentName, standard: StandardName) -> Bool {
+  not @instruments.has(name) and @standards.has(standard) and @instruments.size < 100_000
+}
+
 pub fn Lab.add_standard(edit self, name: StandardName) {
-  claim if fails { identical(self, old self) }
+  claim succeeds == (old self).accepts_standard(name)
+  claim if succeeds { @standards.has(name) } else { identical(self, old self) }
+  claim every standard in @standards { standard == name or (old @standards).has(standard) }
 
   if @standards.has(name) { fail Refusal.exists }
   if @standards.size >= max_standards { fail Refusal.full }
@@ -97,12 +127,15 @@ pub fn Lab.add_instrument(
   standard: StandardName,
   deadline: time.Date,
 ) {
+  claim succeeds == (old self).accepts_instrument(name, standard)
   claim if fails { identical(self, old self) }
   claim if succeeds {
     @instruments.get(name) is some(added)
       and added.standard == standard
       and added.deadline == deadline
   }
+
+  claim every other, _ in @instruments { other == name or (old @instruments).has(other) }
 
   if @instruments.has(name) { fail Refusal.exists }
   if not @standards.has(standard) { fail Refusal.no_standard }
