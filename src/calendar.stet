@@ -12,3 +12,9 @@ pub fn days_left(today: time.Date, deadline: time.Date) -> Int {
 
   time.days_between(today, deadline)
 }
+
+// **Ranking by deadline is ranking by days left,** on any day, so an overdue instrument ranks ahead
+// of every one that isn't.
+pub proof fn earlier_deadline_has_fewer_days(today: time.Date, one: time.Date, other: time.Date) {
+  claim (days_left(today, one) < days_left(today, other)) == (one < other)
+}

@@ -24,6 +24,11 @@ pub data Instrument {
 // brings every deadline nearer by the same amount.
 fn Instrument.rank(self) -> (Int, Int) { (@deadline.day_number(), @arrival) }
 
+// The order that SPEC.md and NOTES.md ask for, which `rank` is proved against.
+spec fn Instrument.is_ahead_of(self, other: Instrument) -> Bool {
+  @deadline < other.deadline or (@deadline == other.deadline and @arrival < other.arrival)
+}
+
 // A standard that's out on a bench. `instrument` is none once that has been finished or put back.
 pub data Loan { technician: Technician, instrument: InstrumentName? }
 
@@ -39,6 +44,7 @@ pub type Lab {
   arrivals: Int = 0,
 }
   claim every name, instrument in @instruments { instrument.name == name }
+  claim every _, instrument in @instruments { instrument.arrival < @arrivals }
 
   // **Every instrument's standard is on record,** and so is every standard that's out.
   claim every _, instrument in @instruments { @standards.has(instrument.standard) }
@@ -137,6 +143,11 @@ pub fn Lab.add_instrument(
 
   claim every other, _ in @instruments { other == name or (old @instruments).has(other) }
 
+  // **It goes behind all that are already there with the same deadline.**
+  claim if succeeds and @instruments.get(name) is some(added) {
+    every _, other in old @instruments { other.deadline != deadline or other.is_ahead_of(added) }
+  }
+
   if @instruments.has(name) { fail Refusal.exists }
   if not @standards.has(standard) { fail Refusal.no_standard }
   if @instruments.size >= max_instruments { fail Refusal.full }
@@ -232,10 +243,11 @@ pub fn Lab.hand_out(edit self, technician: Technician) -> Instrument? {
       and every _, loan in old @loans { loan.instrument != given.name }
   }
 
-  // **Anything with an earlier deadline was passed over only because its standard was out.**
+  // **Anything with an earlier deadline, or with the same one and added earlier, was passed over
+  // only because its standard was out.**
   claim if succeeds and result is some(given) {
     every _, other in old @instruments {
-      if other.deadline < given.deadline { (old @loans).has(other.standard) }
+      if other.is_ahead_of(given) { (old @loans).has(other.standard) }
     }
   }
 
@@ -297,6 +309,8 @@ fn page_of<Row: Copy + Owned>(rows: [Row], skip: Size) -> Page<Row> {
 
 // The instruments that are waiting for a technician, most urgent first.
 pub fn Lab.queue(self, skip: Size) -> Page<Instrument> {
+  claim every i in 1..result.rows.size { not result.rows[i].is_ahead_of(result.rows[i - 1]) }
+
   var waiting = @instruments.filter_map(
     (name, instrument) => if @loans.get(instrument.standard)?.instrument == name {
       none
