@@ -25,7 +25,7 @@ pub data Instrument {
 fn Instrument.rank(self) -> (Int, Int) { (@deadline.day_number(), @arrival) }
 
 // The order that SPEC.md and NOTES.md ask for, which `rank` is proved against.
-spec fn Instrument.is_ahead_of(self, other: Instrument) -> Bool {
+pub spec fn Instrument.is_ahead_of(self, other: Instrument) -> Bool {
   @deadline < other.deadline or (@deadline == other.deadline and @arrival < other.arrival)
 }
 
@@ -109,11 +109,11 @@ pub fn Lab.new() -> Lab {
 // ## The front desk
 
 // These repeat README.md's limits, so that a slip in a constant above can't change them too.
-spec fn Lab.accepts_standard(self, name: StandardName) -> Bool {
+pub spec fn Lab.accepts_standard(self, name: StandardName) -> Bool {
   not @standards.has(name) and @standards.size < 10_000
 }
 
-spec fn Lab.accepts_instrument(self, name: InstrumentName, standard: StandardName) -> Bool {
+pub spec fn Lab.accepts_instrument(self, name: InstrumentName, standard: StandardName) -> Bool {
   not @instruments.has(name) and @standards.has(standard) and @instruments.size < 100_000
 }
 
@@ -157,16 +157,16 @@ pub fn Lab.add_instrument(
 
 // ## The benches
 
-spec fn Lab.is_idle(self, technician: Technician) -> Bool {
+pub spec fn Lab.is_idle(self, technician: Technician) -> Bool {
   every _, loan in @loans { loan.technician != technician }
 }
 
-spec fn Lab.has_on_bench(self, technician: Technician, name: InstrumentName) -> Bool {
+pub spec fn Lab.has_on_bench(self, technician: Technician, name: InstrumentName) -> Bool {
   any _, loan in @loans { loan.technician == technician and loan.instrument == name }
 }
 
 // Everyone else has just what they had `before`.
-spec fn Lab.keeps_other_benches(self, before: Lab, technician: Technician) -> Bool {
+pub spec fn Lab.keeps_other_benches(self, before: Lab, technician: Technician) -> Bool {
   (every standard, loan in before.loans {
     loan.technician == technician or @loans.get(standard) == loan
   })
@@ -196,6 +196,15 @@ pub fn Lab.bench(self, technician: Technician) -> Bench {
 
 // This also rules out an instrument that's on a bench, since its standard is there with it.
 fn Lab.can_hand_out(self, instrument: Instrument) -> Bool { not @loans.has(instrument.standard) }
+
+// It can be done, and nothing that's ahead of it can.
+pub spec fn Lab.is_next(self, instrument: Instrument) -> Bool {
+  @instruments.get(instrument.name) == instrument
+    and not @loans.has(instrument.standard)
+    and every _, other in @instruments {
+      if other.is_ahead_of(instrument) { @loans.has(other.standard) }
+    }
+}
 
 pub fn Lab.has_work(self) -> Bool {
   claim result == any _, instrument in @instruments { not @loans.has(instrument.standard) }
@@ -245,11 +254,7 @@ pub fn Lab.hand_out(edit self, technician: Technician) -> Instrument? {
 
   // **Anything with an earlier deadline, or with the same one and added earlier, was passed over
   // only because its standard was out.**
-  claim if succeeds and result is some(given) {
-    every _, other in old @instruments {
-      if other.is_ahead_of(given) { (old @loans).has(other.standard) }
-    }
-  }
+  claim if succeeds and result is some(given) { (old self).is_next(given) }
 
   if @bench(technician) is not :idle { fail Refusal.busy }
   instrument = try @most_urgent()

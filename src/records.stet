@@ -4,7 +4,7 @@ import error
 import tasks
 import time
 import server/state_machine
-import ./lab { Bench, Instrument, Lab, Page, Whereabouts }
+import ./lab { Bench, Instrument, Lab, Loan, Page, Whereabouts }
 import ./names { InstrumentName, StandardName, Technician }
 import ./refusal { Refusal }
 
@@ -44,7 +44,82 @@ pub fn changes() -> tasks.Notify { state_machine.on_change() }
 
 // ## Commands
 
+// The desk's commands have no sender.
+spec fn Command.sender(self) -> Technician? {
+  match self {
+    :add_standard(_) | :add_instrument(_, _, _) => none
+    :hand_out(technician) | :report(technician, _) => technician
+  }
+}
+
+spec fn Command.is_allowed(self, state: Lab) -> Bool {
+  match self {
+    :add_standard(name) => state.accepts_standard(name)
+    :add_instrument(name, standard, _) => state.accepts_instrument(name, standard)
+    :hand_out(technician) => state.is_idle(technician)
+    :report(technician, :finished(name)) | :report(technician, :put_back(name)) =>
+      state.has_on_bench(technician, name)
+    :report(technician, :returned(standard)) => state.loans.get(standard)
+      == Loan { technician, instrument: none }
+  }
+}
+
+spec fn Command.was_carried_out(self, before: Lab, after: Lab) -> Bool {
+  match self {
+    :add_standard(name) => after.standards.has(name)
+    :add_instrument(name, standard, deadline) => after.instruments.get(name) is some(added)
+      and added.standard == standard
+      and added.deadline == deadline
+      and every _, other in before.instruments {
+        other.deadline != deadline or other.is_ahead_of(added)
+      }
+    :hand_out(technician) => match after.bench(technician) {
+      :working(given) => before.is_next(given)
+      :idle => not before.has_work()
+      :holding(_) => false
+    }
+    :report(technician, :finished(name)) =>
+      not after.instruments.has(name) and after.bench(technician) is :holding(_)
+    :report(technician, :put_back(name)) =>
+      after.instruments.has(name) and after.bench(technician) is :holding(_)
+    :report(technician, :returned(standard)) =>
+      not after.loans.has(standard) and after.is_idle(technician)
+  }
+}
+
 fn apply(edit state: Lab, command: Command) -> Bench? {
+  // **A command is carried out if it's allowed, and otherwise changes nothing.**
+  claim succeeds == command.is_allowed(old state)
+  claim if succeeds {
+    command.was_carried_out(old state, state)
+  } else {
+    identical(state, old state)
+  }
+
+  // **A technician is answered with their own bench, and no other bench changes.**
+  claim match command.sender() {
+    some(sender) =>
+      state.keeps_other_benches(old state, sender) and (fails or result == state.bench(sender))
+    none => state.loans == old state.loans and (fails or result is none)
+  }
+
+  // **A standard stays with its technician unless they sent its return.**
+  claim every standard, loan in old state.loans {
+    state.loans.get(standard)?.technician == loan.technician
+      or command == :report(loan.technician, :returned(standard))
+  }
+
+  // **Nothing is added to the records, changed or removed, except what the command names.**
+  claim every standard: StandardName {
+    state.standards.has(standard) == (old state).standards.has(standard)
+      or command == :add_standard(standard)
+  }
+
+  claim every name: InstrumentName {
+    state.instruments.get(name) == (old state).instruments.get(name)
+      or (command is :add_instrument(named, _, _) | :report(_, :finished(named)) and named == name)
+  }
+
   match command {
     :add_standard(name) => {
       state.add_standard(name)
@@ -88,6 +163,9 @@ pub fn report(technician: Technician, news: Report) -> Bench {
 // ## Queries
 
 fn find(state: Lab, query: Query) -> Finding {
+  claim if query is :bench(technician) { result == :bench(state.bench(technician)) }
+  claim if query is :has_work { result == :has_work(state.has_work()) }
+
   match query {
     :queue(skip) => :queue(state.queue(skip))
     :standards(skip) => :standards(state.whereabouts(skip))
