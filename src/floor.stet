@@ -15,16 +15,23 @@ import ./refusal { Refusal }
 const line = "work"
 const retry_delay = 500ms
 
-pub shared port Floor = State {
-  sign_in,
-  sign_out,
-  is_first,
-  count_waiting,
-  answer_waiter,
-  set_has_work,
+// The right to act as a technician, which one connection has at a time. So nobody has two places in
+// line, and nothing else changes their bench. It's released however the connection ends.
+pub unique type Badge { pub readonly technician: Technician } cleanup Floor.sign_out(technician)
+
+// This is written out, since a port that's made from a type can't have claims.
+pub port Floor {
+  sign_in(technician: Technician) -> Badge?
+    claim result is none or result?.technician == technician
+
+  sign_out(technician: Technician)
+  is_first(session: tasks.UnitId) -> Bool
+  count_waiting() -> Int
+  answer_waiter(query: waiters.Query) -> waiters.Reply
+  set_has_work(has_work: Bool)
 }
 
-pub type State {
+pub shared type State {
   connected: Set<Technician> = Set(),
   waiting: waiters.Waiters = waiters.Waiters.new(),
   // A copy of the records' answer, which can lag. It only says when the first in line should ask.
@@ -33,19 +40,30 @@ pub type State {
 
 pub fn State.new() -> State { State {} }
 
-// ## Signing in
+pub State is Floor {
+  fn sign_in(edit self, technician: Technician) -> Badge? {
+    claim (result is none) == (old @connected).has(technician)
+    claim @connected.has(technician)
 
-// The right to act as a technician, which one connection has at a time. So nobody has two places in
-// line, and nothing else changes their bench. It's released however the connection ends.
-pub unique type Badge { pub readonly technician: Technician } cleanup Floor.sign_out(technician)
+    if @connected.add(technician) { Badge { technician } } else { none }
+  }
 
-fn State.sign_in(edit self, technician: Technician) -> Badge? {
-  if @connected.add(technician) { Badge { technician } } else { none }
+  fn sign_out(edit self, technician: Technician) { @connected.swap_remove(technician) }
+
+  fn is_first(self, session: tasks.UnitId) -> Bool { @waiting.first(line) == session }
+
+  fn count_waiting(self) -> Int { @waiting.count() }
+
+  fn answer_waiter(edit self, query: waiters.Query) -> waiters.Reply {
+    available = turns(@has_work)
+    @waiting.answer(query, _ => available)
+  }
+
+  fn set_has_work(edit self, has_work: Bool) {
+    @has_work = has_work
+    @waiting.wake(line, turns(has_work))
+  }
 }
-
-fn State.sign_out(edit self, technician: Technician) { @connected.swap_remove(technician) }
-
-// ## The line
 
 // At most one waiter is let through at a time, so the first in line gets the most urgent
 // instrument.
@@ -53,24 +71,15 @@ fn turns(has_work: Bool) -> Size {
   if has_work { 1 } else { 0 }
 }
 
-fn State.answer_waiter(edit self, query: waiters.Query) -> waiters.Reply {
-  available = turns(@has_work)
-  @waiting.answer(query, _ => available)
-}
-
-fn State.set_has_work(edit self, has_work: Bool) {
-  @has_work = has_work
-  @waiting.wake(line, turns(has_work))
-}
-
-fn State.is_first(self, session: tasks.UnitId) -> Bool { @waiting.first(line) == session }
-
-fn State.count_waiting(self) -> Int { @waiting.count() }
+// ## Waiting
 
 type Turn = served(Instrument) | refused(Refusal) | failed(error.Error)
 
 // Waits in line for as long as it takes, and returns the instrument that's handed out.
 pub fn wait_for_instrument(edit connection: listener.Connection, badge: Badge) -> Instrument {
+  claim before records.hand_out(technician) { technician == badge.technician }
+  claim if succeeds { last records.hand_out returned saved and saved == result }
+
   turn = waiters.wait_in_queue(
     edit connection,
     [line],

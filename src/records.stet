@@ -145,19 +145,49 @@ fn apply(edit state: Lab, command: Command) -> Bench? {
   }
 }
 
-pub fn add_standard(name: StandardName) { _ = state_machine.execute(Records, :add_standard(name)) }
+// Returns once the command is on disk.
+fn execute(command: Command) -> Bench? {
+  claim before state_machine.execute<Lab, Command>(_, sent) { sent == command }
+  claim state_machine.execute.calls.size == 1
+  claim if succeeds {
+    state_machine.execute<Lab, Command, Query, Bench?> returned result
+  }
+
+  state_machine.execute(Records, command)
+}
+
+pub fn add_standard(name: StandardName) {
+  claim before execute(command) { command == :add_standard(name) }
+  claim if succeeds { execute returned _ }
+
+  _ = execute(:add_standard(name))
+}
 
 pub fn add_instrument(name: InstrumentName, standard: StandardName, deadline: time.Date) {
-  _ = state_machine.execute(Records, :add_instrument(name, standard, deadline))
+  claim before execute(command) { command == :add_instrument(name, standard, deadline) }
+  claim if succeeds { execute returned _ }
+
+  _ = execute(:add_instrument(name, standard, deadline))
 }
 
 pub fn hand_out(technician: Technician) -> Instrument? {
-  answer = state_machine.execute(Records, :hand_out(technician))
+  claim before execute(command) { command == :hand_out(technician) }
+  claim if succeeds {
+    last execute returned answer and match answer {
+      some(:working(saved)) => result == saved
+      else => result is none
+    }
+  }
+
+  answer = execute(:hand_out(technician))
   if answer is some(:working(instrument)) { instrument } else { none }
 }
 
 pub fn report(technician: Technician, news: Report) -> Bench {
-  state_machine.execute(Records, :report(technician, news)) else panic("a report has an answer")
+  claim before execute(command) { command == :report(technician, news) }
+  claim if succeeds { last execute returned answer and answer == result }
+
+  execute(:report(technician, news)) else panic("a report has an answer")
 }
 
 // ## Queries
@@ -187,6 +217,14 @@ pub fn standards(skip: Size) -> Page<Whereabouts> {
 }
 
 pub fn bench(technician: Technician) -> Bench {
+  claim if succeeds {
+    any state_machine.look_up<Lab, Command, Query, Bench?, Refusal, Finding>(
+      _, query,
+    ) returned found {
+      query == :bench(technician) and found == :bench(result)
+    }
+  }
+
   :bench(found) = state_machine.look_up(Records, :bench(technician)) else panic(wrong_finding)
   found
 }

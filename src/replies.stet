@@ -4,6 +4,13 @@ import ./calendar
 import ./lab { Bench, Instrument, Page, Whereabouts }
 
 pub fn bench(contents: Bench, today: time.Date) -> Text {
+  claim result == match contents {
+    :idle => "OK idle"
+    :working(Instrument { name, standard, deadline, .. }) =>
+      "OK working {name} {standard} {deadline} {calendar.days_left(today, deadline)}"
+    :holding(standard) => "OK holding {standard}"
+  }
+
   match contents {
     :idle => "OK idle"
     :working(instrument) => "OK working {describe(instrument, today)}"

@@ -27,6 +27,18 @@ pub const options: listener.Options = listener.Options {
 unique type Session { badge: Badge, bench: Bench }
 
 pub fn handle_connection(edit connection: listener.Connection, lab_zone: zone.Zone) {
+  claim before respond(_, _, request, _) {
+    last protocol.parse(line) returned parsed
+      and parsed == request
+      and last listener.Connection.read_line returned read
+      and read == line
+  }
+
+  // **All that's sent is an error, or the reply to the latest request.**
+  claim before listener.Connection.send(_, sent) {
+    sent.starts_with("ERR ") or (last respond returned reply and sent == "{reply}\n".bytes)
+  }
+
   var session: Session? = none
   loop {
     connection.mark_idle()  // A shutdown doesn't wait for a connection that is between requests.
@@ -51,12 +63,48 @@ pub fn handle_connection(edit connection: listener.Connection, lab_zone: zone.Zo
   }
 }
 
+// The reply words that bench, with days counted from a date that was read during the request.
+spec fn describes(reply: Text, bench: Bench) -> Bool {
+  any calendar.today(_) returned today { reply == replies.bench(bench, today) }
+}
+
 fn respond(
   edit connection: listener.Connection,
   edit session: Session?,
   request: Request,
   lab_zone: zone.Zone,
 ) -> Text {
+  // **A connection only acts as the technician who signed in on it,** and only as they asked.
+  claim session?.badge.technician == (old session)?.badge.technician
+    or (old session is none
+      and session is some(begun)
+      and request == :hello(begun.badge.technician))
+  claim before records.hand_out(technician) {
+    request is :next and (old session)?.badge.technician == technician
+  }
+
+  claim before records.report(technician, news) {
+    request == :report(news) and (old session)?.badge.technician == technician
+  }
+
+  claim before records.add_standard(name) { request == :add_standard(name) }
+  claim before records.add_instrument(name, standard, deadline) {
+    request == :add_instrument(name, standard, deadline)
+  }
+
+  // **Nothing is confirmed until it's saved, and a technician is told what was saved as theirs.**
+  claim if succeeds {
+    match request {
+      :add_standard(_) => records.add_standard returned _
+      :add_instrument(_, _, _) => records.add_instrument returned _
+      :hello(technician) =>
+        last records.bench(technician) returned saved and describes(result, saved)
+      :next => last records.hand_out returned some(saved) and describes(result, :working(saved))
+      :report(_) => last records.report returned saved and describes(result, saved)
+      :list_queue(_) | :list_standards(_) | :count_waiting => true
+    }
+  }
+
   match request {
     :add_standard(name) => {
       records.add_standard(name)
