@@ -94,6 +94,19 @@ test "a technician who hangs up while holding work keeps it, and is told so on r
   expect told == ["ann working meter", "ann working meter", "ann holding volt", "bob working meter"]
 }
 
+// Ann's last reply doesn't fit in the network's 64 KB, so it's still unsent when NEXT is read.
+test "a technician who has stopped reading doesn't hold up the line" {
+  requests = "HELLO ann\n{"STANDARDS\n".repeat(3_277)}NEXT"
+  stops_reading = Step { action: :limit_reads(0, 1) }
+  told = transcript([
+    desk_adds_meter(100),
+    Client { name: "ann", steps: [dial(200), stops_reading, say(0, requests)] },
+    waiter("bob", 5_000),
+    Client { name: "stop", steps: [Step { after_ms: 10_000, action: :kill }] },
+  ])
+  expect told == ["bob working meter"]
+}
+
 // ## A shift with generated habits, judged only by what the technicians see
 
 type Delay = Int where 1 <= it <= 40

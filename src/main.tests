@@ -50,7 +50,9 @@ test "a name is up to 64 characters of printable ASCII" {
   with_server(() => {
     expect send("desk", "STANDARD {"x".repeat(64)}") == "OK"
     for name in ["x".repeat(65), "µV", "a\u{1b}b"] {
-      expect send("desk", "STANDARD {name}") == "ERR bad_name"
+      for request in ["STANDARD {name}", "INSTRUMENT {name} volt 2027-01-07", "HELLO {name}"] {
+        expect send("desk", request) == "ERR bad_name"
+      }
     }
   })
 }
@@ -208,6 +210,22 @@ test "nobody passes a technician who is waiting on a slow disk" {
     expect receive("ann") == "OK working meter volt 2027-01-07 0"
     expect receive("bob") == "OK working scale mass 2027-01-07 0"
     expect receive("cy") == ""
+  })
+}
+
+test "a long wait costs nobody their place, and nor do others hanging up" {
+  with_server(() => {
+    stock(["STANDARD volt", "STANDARD mass", "STANDARD heat"])
+    sign_in(["ann", "bob", "cy", "di", "ed"])
+    for name in ["ed", "di", "cy", "bob", "ann"] { expect send(name, "NEXT") == "" }
+    for name in ["desk", "ed", "cy"] { close(name) }
+    wait(30 * 24h, jumps: 10)
+    expect send("desk", "WAITING") == "OK 3"
+
+    stock(["INSTRUMENT meter volt 2027-02-06", "INSTRUMENT scale mass 2027-02-06"])
+    expect receive("di") == "OK working meter volt 2027-02-06 0"
+    expect receive("bob") == "OK working scale mass 2027-02-06 0"
+    expect receive("ann") == ""
   })
 }
 
@@ -405,6 +423,19 @@ test "a technician who hangs up while their instrument is being saved finds it o
   })
 }
 
+// Her HELLO waits for the desk's change to be saved, so she has gone before NEXT is read.
+test "a technician who has already hung up gets nothing, even if the line is empty" {
+  with_server(() => {
+    stock(["STANDARD volt", "INSTRUMENT meter volt 2027-01-07"])
+    set_disk_fault(:slow(1s))
+    post("desk", "STANDARD mass")
+    post("ann", "HELLO ann\nNEXT")
+    close("ann")
+    wait(5s)
+    expect send("other", "STANDARDS") == "OK 2 of 2\nvolt free\nmass free"
+  })
+}
+
 test "a technician who hangs up behind a slow disk gets nothing" {
   with_bob_waiting(() => {
     sign_in(["cy"])
@@ -415,5 +446,16 @@ test "a technician who hangs up behind a slow disk gets nothing" {
     close("bob")
     wait(5s)
     expect receive("cy") == "OK working probe volt 2027-01-08 1"
+  })
+}
+
+test "a technician whose instrument may not have been saved is told so, and leaves the line" {
+  with_server(() => {
+    stock(["STANDARD volt", "INSTRUMENT meter volt 2027-01-07"])
+    sign_in(["ann"])
+    set_disk_fault(:error)
+    reply = write_bytes("ann", "NEXT\n", 60s)
+    expect reply.bytes().utf8_lossy() == "ERR unsure\n"
+    expect reply.is_closed()
   })
 }
