@@ -1,0 +1,78 @@
+// A plain model of the lab, written from SPEC.md and NOTES.md.
+import ./refusal { Refusal }
+
+// With so few names and days, random steps often collide and tie.
+pub type Person = ann | bob | cy
+pub type Reference = volt | mass | heat
+pub type Item = meter | probe | scale | gauge | oven
+pub type Offset = Int where -2 <= it <= 2
+
+pub type Step =
+  | add_standard(Reference)
+  | add_instrument(Item, Reference, Offset)
+  | hand_out(Person)
+  | finish(Person, Item)
+  | put_back(Person, Item)
+  | return_standard(Person, Reference)
+
+pub data Entry { item: Item, needs: Reference, days_left: Offset, holder: Person? = none }
+
+// `entries` are in the order that they were added.
+pub data Model {
+  shelf: List<Reference> = [],
+  out: List<(Reference, Person)> = [],
+  entries: List<Entry> = [],
+}
+
+fn Model.knows(self, reference: Reference) -> Bool {
+  @shelf.has(reference) or @out.any(pair => pair.0 == reference)
+}
+
+pub fn Model.queue(self) -> List<Entry> {
+  @entries.filter(entry => entry.holder is none).sorted_by(entry => entry.days_left)
+}
+
+pub fn Model.next(self) -> Entry? { @queue().filter(entry => @shelf.has(entry.needs)).first() }
+
+fn Model.position_on_bench(self, person: Person, item: Item) -> Int {
+  @entries.find_where(entry => entry.item == item and entry.holder == person)
+    else fail Refusal.not_yours
+}
+
+pub fn Model.run(edit self, step: Step) {
+  match step {
+    :add_standard(reference) => {
+      if @knows(reference) { fail Refusal.exists }
+      @shelf.push(reference)
+    }
+    :add_instrument(item, needs, days_left) => {
+      if @entries.any(entry => entry.item == item) { fail Refusal.exists }
+      if not @knows(needs) { fail Refusal.no_standard }
+      @entries.push(Entry { item, needs, days_left })
+    }
+    :hand_out(person) => {
+      if @out.any(pair => pair.1 == person) { fail Refusal.busy }
+      next = @next() else return
+      @shelf.retain(reference => reference != next.needs)
+      @out.push((next.needs, person))
+      for edit entry in @entries {
+        if entry.item == next.item { entry.holder = person }
+      }
+    }
+    :finish(person, item) => _ = @entries.remove(@position_on_bench(person, item))
+    :put_back(person, item) => @entries[@position_on_bench(person, item)].holder = none
+    :return_standard(person, reference) => {
+      at = @out.find((reference, person)) else fail Refusal.not_yours
+      if @entries.any(entry => entry.holder == person) { fail Refusal.unfinished }
+      @shelf.push(@out.remove(at).0)
+    }
+  }
+}
+
+pub fn Model.bench(self, person: Person) -> Text {
+  if @entries.first_where(entry => entry.holder == person) is some(entry) {
+    return "{entry.item.name} and {entry.needs.name}"
+  }
+
+  if @out.first_where(pair => pair.1 == person) is some(pair) { pair.0.name } else { "" }
+}

@@ -1,0 +1,149 @@
+// Plays generated days against the real main, and compares every reply with the model's. It covers
+// the joins between the proved parts: parsing, the state machine, waking the line, and restarts.
+import random
+import time
+import server/scenarios { close, kill, move_clock, power_loss, send_sigterm, start, write_bytes }
+import ./main
+import ./model { Entry, Item, Model, Person, Reference, Step }
+
+with scenarios
+
+// `line` has those who are waiting, longest first.
+data Day { lab: Model = Model {}, line: List<Person> = [] }
+
+fn exchange(connection: Str, sent: Str) -> Text {
+  write_bytes(connection, sent, 200ms).bytes().utf8_lossy().trim_end()
+}
+
+// Today is 2027-01-07.
+fn deadline(days_left: Int) -> Text { "2027-01-0{7 + days_left}" }
+
+fn describe(entry: Entry) -> Text {
+  "{entry.item.name} {entry.needs.name} {deadline(entry.days_left)} {entry.days_left}"
+}
+
+fn Day.bench(self, person: Person) -> Text {
+  if @lab.entries.first_where(entry => entry.holder == person) is some(entry) {
+    return "OK working {describe(entry)}"
+  }
+
+  loan = @lab.out.first_where(pair => pair.1 == person) else return "OK idle"
+  "OK holding {loan.0.name}"
+}
+
+// Returns who sends a step, which is none for the desk, and its line.
+fn request_for(step: Step) -> (Person?, Text) {
+  match step {
+    :add_standard(reference) => (none, "STANDARD {reference.name}")
+    :add_instrument(item, needs, days_left) =>
+      (none, "INSTRUMENT {item.name} {needs.name} {deadline(days_left)}")
+    :hand_out(person) => (person, "NEXT")
+    :finish(person, item) => (person, "DONE {item.name}")
+    :put_back(person, item) => (person, "PUTBACK {item.name}")
+    :return_standard(person, reference) => (person, "RETURN {reference.name}")
+  }
+}
+
+// Returns the reply that's due at once.
+fn Day.run(edit self, step: Step, sender: Person?) -> Text {
+  if step is :hand_out(person) and @bench(person) == "OK idle" {
+    @line.push(person)
+    return ""
+  }
+
+  @lab.run(step) catch reason { return "ERR {reason.name}" }
+  if sender is some(person) { @bench(person) } else { "OK" }
+}
+
+fn Day.play(edit self, step: Step) {
+  (sender, request) = request_for(step)
+  if sender is some(person) and @line.has(person) { return }  // They're waiting for a reply.
+
+  asker: Text = sender?.name else "desk"
+  var due = Map.of_pairs([(asker, @run(step, sender))])
+  while @line.first() is some(first) and @lab.next() is not none {
+    @lab.run(:hand_out(first))
+    due[first.name] = @bench(first)
+    @line.remove(0)
+  }
+
+  expect exchange(asker, "{request}\n") == due[asker]
+  for person in Person.all.filter(person => person != sender) {
+    expect exchange(person.name, "") == (due.get(person.name) else "")
+  }
+}
+
+fn Day.sign_in(self, person: Person) {
+  expect exchange(person.name, "HELLO {person.name}\n") == @bench(person)
+}
+
+fn Day.reconnect(edit self, person: Person) {
+  close(person.name)
+  @line.retain(other => other != person)
+  scenarios.wait(100ms)
+  @sign_in(person)
+}
+
+fn Day.check_listings(self) {
+  queue = @lab.queue().map(describe)
+  expect exchange("desk", "QUEUE\n").lines().map(row => Text(row))
+    == ["OK {queue.size} of {queue.size}"] + queue
+  expect exchange("desk", "WAITING\n") == "OK {@line.size}"
+}
+
+// Half of the steps are the one that the technician should take next, so that work gets done.
+fn Day.choose(self, edit rng: random.Rng) -> Step {
+  person = Person.all[rng.below(3)]
+  reference = Reference.all[rng.below(3)]
+  item = Item.all[rng.below(5)]
+  match rng.below(14) {
+    0 => :add_standard(reference)
+    1..=3 => :add_instrument(item, reference, rng.below(5) - 2)
+    4 => :finish(person, item)
+    5 => :return_standard(person, reference)
+    6 => :hand_out(person)
+    else => {
+      if @lab.entries.first_where(entry => entry.holder == person) is some(held) {
+        return if rng.below(3) == 0 {
+          :put_back(person, held.item)
+        } else {
+          :finish(person, held.item)
+        }
+      }
+
+      loan = @lab.out.first_where(pair => pair.1 == person) else return :hand_out(person)
+      :return_standard(person, loan.0)
+    }
+  }
+}
+
+test "the server agrees with the model and a plain line, through hang-ups and restarts" (
+  seed: u32,
+) {
+  set_time_limit(120s)
+  scenarios.run(main.main, settings: ["--listen", "127.0.0.1:8090", "TZ=UTC"], () => {
+    move_clock((time.parse("2027-01-07T12:00:00Z") else panic("not a time")) - Clock.now())
+    var day = Day {}, rng = random.new(seed)
+    for person in Person.all { day.sign_in(person) }
+    for reference in [Reference.volt, :mass] { day.play(:add_standard(reference)) }
+    for _ in 0..80 {
+      match rng.below(40) {
+        0 => {
+          match rng.below(3) {
+            0 => kill()
+            1 => power_loss()
+            else => send_sigterm()
+          }
+
+          start([])
+          close("desk")
+          for person in Person.all { day.reconnect(person) }
+        }
+        1..=3 => day.reconnect(Person.all[rng.below(3)])
+        else => day.play(day.choose(edit rng))
+      }
+
+      day.check_listings()
+    }
+  })
+}
