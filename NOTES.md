@@ -15,7 +15,7 @@
 
 ## Other rules
 - Instruments with the same deadline go out in the order that they were added, and one that's put back keeps its rank.
-- A technician begins waiting when their whole `NEXT` line is read. Hanging up, closing the sending side or a restart ends the wait, and the next one starts at the back.
+- A technician begins waiting when their whole `NEXT` line is read and their earlier replies have been sent, so one who has stopped reading doesn't hold up the line. Hanging up, closing the sending side or a restart ends the wait, and the next one starts at the back.
 - A full disk pauses the line, and nobody loses their place.
 - An instrument is assigned once that's saved, even if the reply never arrives. `HELLO` shows it.
 - A finished instrument is forgotten, so its name can be added again for the next recall. The desk can't edit or remove an instrument or a standard.

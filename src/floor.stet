@@ -7,17 +7,19 @@ import tasks
 import server/listener
 import server/waiters
 import ./lab { Instrument }
+import ./line { Line }
 import ./names { Technician }
 import ./records
 import ./refusal { Refusal }
 
-// There's one line, since every technician in it is idle and can take any instrument.
-const line = "work"
 const retry_delay = 500ms
 
 // The right to act as a technician, which one connection has at a time. So nobody has two places in
 // line, and nothing else changes their bench. It's released however the connection ends.
 pub unique type Badge { pub readonly technician: Technician } cleanup Floor.sign_out(technician)
+
+// A technician's place in line, which they give up however their wait ends.
+pub unique type Place { pub readonly technician: Technician } cleanup Floor.leave(technician)
 
 // This is written out, since a port that's made from a type can't have claims.
 pub port Floor {
@@ -25,18 +27,29 @@ pub port Floor {
     claim result is none or result?.technician == technician
 
   sign_out(technician: Technician)
-  is_first(session: tasks.UnitId) -> Bool
+
+  join(technician: Technician) -> Place
+    claim result.technician == technician
+
+  leave(technician: Technician)
+  is_first(technician: Technician) -> Bool
+  is_watched(technician: Technician) -> Bool
   count_waiting() -> Int
-  answer_waiter(query: waiters.Query) -> waiters.Reply
+  answer_waiter(technician: Technician, query: waiters.Query) -> waiters.Reply
   set_has_work(has_work: Bool)
 }
 
 pub shared type State {
   connected: Set<Technician> = Set(),
-  waiting: waiters.Waiters = waiters.Waiters.new(),
+  // There's one line, since every technician in it is idle and can take any instrument.
+  line: Line = Line.new(),
+  // Each of them sleeps here under their own name, until it's their turn or they hang up.
+  sleepers: waiters.Waiters = waiters.Waiters.new(),
   // A copy of the records' answer, which can lag. It only says when the first in line should ask.
   has_work: Bool = false,
 }
+  claim every method { @line.keeps_order(old @line) }
+  claim every method except [join, leave] { @line == old @line }
 
 pub fn State.new() -> State { State {} }
 
@@ -50,25 +63,57 @@ pub State is Floor {
 
   fn sign_out(edit self, technician: Technician) { @connected.swap_remove(technician) }
 
-  fn is_first(self, session: tasks.UnitId) -> Bool { @waiting.first(line) == session }
+  fn join(edit self, technician: Technician) -> Place {
+    claim (old @line).technicians.has(technician)
+      or @line.technicians == (old @line).technicians + [technician]
 
-  fn count_waiting(self) -> Int { @waiting.count() }
+    @line.join(technician)
+    Place { technician }
+  }
 
-  fn answer_waiter(edit self, query: waiters.Query) -> waiters.Reply {
-    available = turns(@has_work)
-    @waiting.answer(query, _ => available)
+  fn leave(edit self, technician: Technician) {
+    claim every other: Technician {
+      @line.technicians.has(other) == (other != technician and (old @line).technicians.has(other))
+    }
+
+    @line.leave(technician)
+    @wake_first()
+  }
+
+  fn is_first(self, technician: Technician) -> Bool {
+    claim result == @line.is_first(technician)
+
+    @line.is_first(technician)
+  }
+
+  fn is_watched(self, technician: Technician) -> Bool {
+    @sleepers.first(Text(technician)) == tasks.current_unit()
+  }
+
+  fn count_waiting(self) -> Int { @line.technicians.size }
+
+  fn answer_waiter(edit self, technician: Technician, query: waiters.Query) -> waiters.Reply {
+    available = @turns(technician)
+    @sleepers.answer(query, _ => available)
   }
 
   fn set_has_work(edit self, has_work: Bool) {
     @has_work = has_work
-    @waiting.wake(line, turns(has_work))
+    @wake_first()
   }
 }
 
-// At most one waiter is let through at a time, so the first in line gets the most urgent
+// Only one technician is let through at a time, so the first in line gets the most urgent
 // instrument.
-fn turns(has_work: Bool) -> Size {
-  if has_work { 1 } else { 0 }
+fn State.turns(self, technician: Technician) -> Size {
+  claim (result > 0) == (@has_work and @line.is_first(technician))
+
+  if @has_work and @line.is_first(technician) { 1 } else { 0 }
+}
+
+fn State.wake_first(edit self) {
+  first = @line.technicians.first() else return
+  @sleepers.wake(Text(first), @turns(first))
 }
 
 // ## Waiting
@@ -80,12 +125,24 @@ pub fn wait_for_instrument(edit connection: listener.Connection, badge: Badge) -
   claim before records.hand_out(technician) { technician == badge.technician }
   claim if succeeds { last records.hand_out returned saved and saved == result }
 
+  // **A wait takes one place in line, and keeps it until it ends.**
+  claim Floor.join.calls.size <= 1
+  claim before Floor.join(technician) { technician == badge.technician }
+  claim before records.hand_out(_) { Floor.join called and Floor.leave never called }
+  claim after Floor.join returned _ { Floor.leave(badge.technician) called }
+  claim if succeeds {
+    every Floor.leave(technician) returned _ { technician == badge.technician }
+  }
+
+  // A client that has stopped reading has to be stuck here, where it doesn't hold up the line.
+  connection.flush()
+  _place = Floor.join(badge.technician)
   turn = waiters.wait_in_queue(
     edit connection,
-    [line],
+    [Text(badge.technician)],
     forever,
     waiters.WaitOptions {},
-    query => Floor.answer_waiter(query),
+    query => Floor.answer_waiter(badge.technician, query),
     _ => take_turn(badge.technician),
   ) else fail listener.EndReason.draining
 
@@ -98,11 +155,11 @@ pub fn wait_for_instrument(edit connection: listener.Connection, badge: Badge) -
 
 // Returns none to go on waiting, in the same place.
 fn take_turn(technician: Technician) -> Turn? {
-  claim before records.hand_out(_) { last Floor.is_first returned true }
+  claim before records.hand_out(taker) { last Floor.is_first(taker) returned true }
 
-  // A newcomer to an empty line is offered a turn before it has joined. It has to join first, or
-  // a later one could pass it while it waits for the disk.
-  if not Floor.is_first(tasks.current_unit()) { return none }
+  // A newcomer is offered a turn before server/waiters has checked that they're still connected.
+  if not Floor.is_watched(technician) { return none }
+  if not Floor.is_first(technician) { return none }
 
   instrument = records.hand_out(technician) catch e {
     match e {

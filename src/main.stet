@@ -12,6 +12,13 @@ import ./floor { Floor }
 import ./records { Records }
 import ./talk
 
+// The records and the line only change through the functions whose claims say how.
+claim never uses records.execute except [talk.respond]
+claim never uses state_machine.execute except [records.execute]
+claim never uses state_machine.call_all except [records.execute, state_machine.look_up]
+claim never uses Floor.join except [floor.wait_for_instrument]
+claim never uses Floor.leave except [floor.wait_for_instrument]
+
 data Options is cli.Cli {
   listen: net.Address,  // where technicians and the front desk connect
   data: cli.File?,      // the folder that holds the lab's records (data by default)

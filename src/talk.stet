@@ -92,6 +92,11 @@ fn respond(
     request == :add_instrument(name, standard, deadline)
   }
 
+  // **Whatever the request, an instrument only goes to the technician who is first in line.**
+  claim before records.execute(command) {
+    if command is :hand_out(technician) { last Floor.is_first(technician) returned true }
+  }
+
   // **Nothing is confirmed until it's saved, and a technician is told what was saved as theirs.**
   claim if succeeds {
     match request {
