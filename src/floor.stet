@@ -50,6 +50,10 @@ pub shared type State {
 }
   claim every method { @line.keeps_order(old @line) }
   claim every method except [join, leave] { @line == old @line }
+  claim every method except [set_has_work] { @has_work == old @has_work }
+  claim every method except [sign_out] {
+    every technician in old @connected { @connected.has(technician) }
+  }
 
 pub fn State.new() -> State { State {} }
 
@@ -61,7 +65,13 @@ pub State is Floor {
     if @connected.add(technician) { Badge { technician } } else { none }
   }
 
-  fn sign_out(edit self, technician: Technician) { @connected.swap_remove(technician) }
+  fn sign_out(edit self, technician: Technician) {
+    claim every other: Technician {
+      @connected.has(other) == (other != technician and (old @connected).has(other))
+    }
+
+    @connected.swap_remove(technician)
+  }
 
   fn join(edit self, technician: Technician) -> Place {
     claim (old @line).technicians.has(technician)
@@ -98,6 +108,8 @@ pub State is Floor {
   }
 
   fn set_has_work(edit self, has_work: Bool) {
+    claim @has_work == has_work
+
     @has_work = has_work
     @wake_first()
   }
@@ -179,6 +191,10 @@ fn take_turn(technician: Technician) -> Turn? {
 
 // Tells the line whether there's work, after every change to the records, until it's canceled.
 pub fn watch_for_work() {
+  claim before Floor.set_has_work(has_work) {
+    last records.has_work returned found and found == has_work
+  }
+
   while not tasks.is_canceled() {
     records.changes().watch(watch => {
       has_work = records.has_work() catch _ {

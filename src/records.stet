@@ -204,32 +204,38 @@ fn find(state: Lab, query: Query) -> Finding {
   }
 }
 
+// Returns once all that the query saw is on disk.
+fn look_up(query: Query) -> Finding {
+  claim before state_machine.look_up<Lab, Command, Query>(_, sent) { sent == query }
+  claim if succeeds {
+    state_machine.look_up<Lab, Command, Query, Bench?, Refusal, Finding> returned result
+  }
+
+  state_machine.look_up(Records, query)
+}
+
 const wrong_finding = "a finding has the same case as its query"
 
 pub fn queue(skip: Size) -> Page<Instrument> {
-  :queue(page) = state_machine.look_up(Records, :queue(skip)) else panic(wrong_finding)
+  :queue(page) = look_up(:queue(skip)) else panic(wrong_finding)
   page
 }
 
 pub fn standards(skip: Size) -> Page<Whereabouts> {
-  :standards(page) = state_machine.look_up(Records, :standards(skip)) else panic(wrong_finding)
+  :standards(page) = look_up(:standards(skip)) else panic(wrong_finding)
   page
 }
 
 pub fn bench(technician: Technician) -> Bench {
-  claim if succeeds {
-    any state_machine.look_up<Lab, Command, Query, Bench?, Refusal, Finding>(
-      _, query,
-    ) returned found {
-      query == :bench(technician) and found == :bench(result)
-    }
-  }
+  claim if succeeds { look_up(:bench(technician)) returned :bench(result) }
 
-  :bench(found) = state_machine.look_up(Records, :bench(technician)) else panic(wrong_finding)
+  :bench(found) = look_up(:bench(technician)) else panic(wrong_finding)
   found
 }
 
 pub fn has_work() -> Bool {
-  :has_work(found) = state_machine.look_up(Records, :has_work) else panic(wrong_finding)
+  claim if succeeds { look_up(:has_work) returned :has_work(result) }
+
+  :has_work(found) = look_up(:has_work) else panic(wrong_finding)
   found
 }

@@ -92,6 +92,22 @@ fn respond(
     request == :add_instrument(name, standard, deadline)
   }
 
+  // **A request that may be made isn't turned away here.**
+  claim match request {
+    :add_standard(_) => records.add_standard called
+    :add_instrument(_, _, _) => records.add_instrument called
+    :next => (old session)?.bench != :idle or floor.wait_for_instrument called
+    :report(_) => old session is none or records.report called
+    :hello(_) | :list_queue(_) | :list_standards(_) | :count_waiting => true
+  }
+
+  // The session's copy of the bench is the one in its latest reply.
+  claim if succeeds and request is :hello(_) | :next | :report(_) {
+    session is some(current) and describes(result, current.bench)
+  } else {
+    session?.bench == (old session)?.bench
+  }
+
   // **Whatever the request, an instrument only goes to the technician who is first in line.**
   claim before records.execute(command) {
     if command is :hand_out(technician) { last Floor.is_first(technician) returned true }
