@@ -86,6 +86,10 @@ pub State is Floor {
       @line.technicians.has(other) == (other != technician and (old @line).technicians.has(other))
     }
 
+    // Without this, whoever is now first could sleep for up to a second beside work that they can
+    // do.
+    claim after Line.leave returned _ { State.wake_first called }
+
     @line.leave(technician)
     @wake_first()
   }
@@ -142,7 +146,7 @@ pub fn wait_for_instrument(edit connection: listener.Connection, badge: Badge) -
   claim before Floor.join(technician) { technician == badge.technician }
   claim before records.hand_out(_) { Floor.join called and Floor.leave never called }
   claim after Floor.join returned _ { Floor.leave(badge.technician) called }
-  claim if succeeds {
+  claim if succeeds or fails {
     every Floor.leave(technician) returned _ { technician == badge.technician }
   }
 

@@ -36,7 +36,10 @@ pub fn handle_connection(edit connection: listener.Connection, lab_zone: zone.Zo
 
   // **All that's sent is an error, or the reply to the latest request.**
   claim before listener.Connection.send(_, sent) {
-    sent.starts_with("ERR ") or (last respond returned reply and sent == "{reply}\n".bytes)
+    sent.starts_with("ERR ")
+      or (last protocol.parse returned _
+        and last respond returned reply
+        and sent == "{reply}\n".bytes)
   }
 
   var session: Session? = none
