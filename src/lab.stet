@@ -165,6 +165,10 @@ pub spec fn Lab.has_on_bench(self, technician: Technician, name: InstrumentName)
   any _, loan in @loans { loan.technician == technician and loan.instrument == name }
 }
 
+spec fn Lab.is_on_a_bench(self, name: InstrumentName) -> Bool {
+  any _, loan in @loans { loan.instrument == name }
+}
+
 // Everyone else has just what they had `before`.
 pub spec fn Lab.keeps_other_benches(self, before: Lab, technician: Technician) -> Bool {
   (every standard, loan in before.loans {
@@ -315,6 +319,16 @@ fn page_of<Row: Copy + Owned>(rows: [Row], skip: Size) -> Page<Row> {
 // The instruments that are waiting for a technician, most urgent first.
 pub fn Lab.queue(self, skip: Size) -> Page<Instrument> {
   claim every i in 1..result.rows.size { not result.rows[i].is_ahead_of(result.rows[i - 1]) }
+  claim every row in result.rows {
+    @instruments.get(row.name) == row and not @is_on_a_bench(row.name)
+  }
+
+  claim result.rows.size == (result.total - skip).clamp(0, 1_000)
+
+  // **If the queue fits on a page, nothing is missing from it.**
+  claim if skip == 0 and result.total <= 1_000 {
+    every name, instrument in @instruments { @is_on_a_bench(name) or result.rows.has(instrument) }
+  }
 
   var waiting = @instruments.filter_map(
     (name, instrument) => if @loans.get(instrument.standard)?.instrument == name {
