@@ -9,7 +9,7 @@
 1. Nobody who began waiting after me gets an instrument before I do.
 2. The instrument that I'm given has the earliest recall deadline of those that can be done, and I'm not left waiting while one can be.
 3. I'm never given an instrument whose standard is out, and my standard stays mine until I return it.
-4. An instrument is never held by two technicians at once.
+4. An instrument is never held by two technicians at once, and mine stays on my bench until I report it done or put it back.
 5. Days until a deadline are counted by the calendar, so an overdue instrument has a negative count and ranks first.
 6. Nothing that the server has confirmed is lost, through a hang-up, a restart or a power failure.
 

@@ -43,15 +43,32 @@ A refusal is `ERR reason`, and changes nothing. src/refusal.stet explains the re
 - `stopping`: the server is shutting down.
 
 ## What's proved
-These are about the lab's records, in src/lab.stet and src/calendar.stet.
-- No instrument is on two benches, and one that's on a bench has its own standard there with it.
+**The records** (src/lab.stet, src/calendar.stet and `apply` in src/records.stet)
+- No instrument is on two benches, and one that's on a bench has its own standard there with it. It stays there until that technician reports it done or puts it back.
 - An instrument is handed out only if its standard is free, and that standard is then reserved until the same technician returns it.
-- No instrument with an earlier deadline and a free standard is passed over, and an idle technician who asks gets nothing only if every instrument's standard is out.
-- An instrument stays on record until the technician who has it reports it done, and a refused command changes nothing.
-- The count of days is the difference between two calendar dates, and is negative exactly when the deadline is the earlier one.
+- No instrument with a free standard is passed over for one with a later deadline, or for one with the same deadline that was added later. An idle technician whose turn comes gets nothing only if every instrument's standard is out.
+- A standard stays on record for good, and an instrument until the technician who has it reports it done.
+- Each command is carried out exactly when it's allowed, and touches no other technician's bench. A refused one changes nothing. The desk may add any new name within the limits, if an instrument's standard is on record.
+- The count of days is the difference between two calendar dates, is negative exactly when the deadline is the earlier one, and is lower for an earlier deadline.
+- A page of the queue is in order, has only instruments that aren't on a bench, and has all of them if they fit.
+
+**The line** (src/line.stet and src/floor.stet)
+- First come, first served: a technician joins at the back, nobody gets ahead of them, and they keep that place until their wait ends. The server only asks for an instrument for the technician who is first.
+- A name that's signed in can't be signed in again until it's signed out.
+
+**A request** (src/talk.stet)
+- Once parsed, a request to change the records sends just that command, and a connection only acts as the technician who signed in on it.
+- A change is only confirmed after the state machine has answered it. A technician's reply has the bench from that answer, with the instrument's own name, standard and deadline.
+
+These proofs stop at Stet's libraries. They take it that server/state_machine runs `apply` on each command, saves it and gives back its answer.
+
+## What's checked at run time
+- A saved lab is checked as it's loaded: no instrument is on two benches or without its standard, and every standard that it names is on record.
+- Each name is checked as it's read.
 
 ## What's only tested
-- That technicians are served in the order that they began waiting, and are woken when there's work. It's proved only that a waiting technician is given an instrument after a check that they're first in line.
+- That a technician joins the line as soon as `NEXT` is read, is woken when it's their turn and there's work, and leaves it on hanging up.
 - That confirmed changes survive hang-ups, crashes, power failures and a bad disk.
-- Parsing, the replies and listings, which additions the desk may make, that each request reaches the right rule, the order of equal deadlines, and today's date in the lab's time zone.
+- Parsing, which reason a refusal gives, the text of the listings, the queue's later pages, the list of standards, the count of those waiting, and today's date in the lab's time zone.
+- The parts together: src/talk.tests compares the server's replies with a plain model's, through hang-ups and restarts.
 - The largest lab, which test/run.stet puts through the built server.
