@@ -1,5 +1,6 @@
 #!/usr/bin/env python3
-"""Checks that a technician whose computer dies can sign in again within about three minutes.
+"""Checks that a technician whose computer dies can sign in again within about three minutes,
+whatever they were doing, and that one who is only silent or briefly cut off stays connected.
 
     stet build && slow/dead_technicians.py tmp/main
 
@@ -15,7 +16,9 @@ import tempfile
 import time
 
 LIMIT = 210  # NOTES.md's "about three minutes", in seconds
+OUTAGE = 60  # A silent connection has to survive a break of this many seconds.
 SO_ATTACH_FILTER = 26
+SO_DETACH_FILTER = 27
 
 
 class Client:
@@ -39,6 +42,9 @@ class Client:
         program = struct.pack("HP", 1, ctypes.addressof(drop_all))
         self.socket.setsockopt(socket.SOL_SOCKET, SO_ATTACH_FILTER, program)
 
+    def plug_in(self):
+        self.socket.setsockopt(socket.SOL_SOCKET, SO_DETACH_FILTER, 0)
+
 
 failures = []
 
@@ -60,14 +66,65 @@ def add_work(port, name):
     check("desk", desk.ask(f"INSTRUMENT {name} {name}-ref 2027-01-07"), "OK")
 
 
+def wait_in_line(port, name):
+    client = sign_in(port, name)
+    client.send("NEXT")
+    time.sleep(0.2)
+    return client
+
+
+def start_work(port, name):
+    add_work(port, f"{name}-job")
+    client = sign_in(port, name)
+    check(name, client.ask("NEXT"), f"OK working {name}-job")
+    return client
+
+
 def play(port):
-    ann = sign_in(port, "ann")
-    ann.send("NEXT")
-    time.sleep(1)
-    ann.unplug()
+    # Those who die are in each state that a technician can be in, with and without a reply due.
+    dead = {name: sign_in(port, name) for name in ["idle", "listing"]}
+    dead |= {name: start_work(port, name) for name in ["working", "reporting"]}
+    quiet, shaky = start_work(port, "quiet"), start_work(port, "shaky")
+    dead |= {name: wait_in_line(port, name) for name in ["served-at-once", "served-late"]}
+    patient = wait_in_line(port, "patient")
+    dead["unserved"] = wait_in_line(port, "unserved")
+
+    for client in [*dead.values(), shaky]:
+        client.unplug()
+
+    died = time.monotonic()
+
+    def wait_until(seconds):
+        time.sleep(died + seconds - time.monotonic())
+
+    dead["listing"].send("STANDARDS")
+    dead["reporting"].send("DONE reporting-job")
     add_work(port, "meter")
-    time.sleep(LIMIT)
-    check("ann", Client(port).ask("HELLO ann"), "OK working meter")
+
+    wait_until(OUTAGE)
+    shaky.plug_in()
+
+    # A reply starts the kernel's count again, so a late one is the worst case.
+    wait_until(80)
+    add_work(port, "probe")
+
+    wait_until(LIMIT)
+    for name, bench in {
+        "idle": "OK idle",
+        "listing": "OK idle",
+        "working": "OK working working-job",
+        "reporting": "OK holding reporting-job-ref",
+        "served-at-once": "OK working meter",
+        "served-late": "OK working probe",
+        "unserved": "OK idle",
+    }.items():
+        check(name, Client(port).ask(f"HELLO {name}"), bench)
+
+    # Those who are alive have kept their connections, and their place in line.
+    check("quiet", quiet.ask("DONE quiet-job"), "OK holding")
+    check("shaky", shaky.ask("DONE shaky-job"), "OK holding")
+    add_work(port, "scale")
+    check("patient", patient.receive(), "OK working scale")
 
 
 def main():
