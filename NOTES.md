@@ -20,4 +20,4 @@
 - An instrument is assigned once that's saved, even if the reply never arrives. `HELLO` shows it.
 - A finished instrument is forgotten, so its name can be added again for the next recall. The desk can't edit or remove an instrument or a standard.
 - Names are compared exactly, so `dmm-7` and `DMM-7` are two instruments.
-- A connection that hasn't said `HELLO` is closed after ten silent minutes. A technician's isn't, though one that has died is dropped within about three minutes, and their name is in use until then.
+- A connection that hasn't said `HELLO` is closed after ten silent minutes. A technician's isn't, though one that has died is dropped within about three minutes, and their name is in use until then. A break in the network of over a minute or so can drop a live one too.

@@ -72,3 +72,4 @@ These proofs stop at Stet's libraries. They take it that server/state_machine ru
 - Parsing, which reason a refusal gives, the text of the listings, the queue's later pages, the list of standards, the count of those waiting, and today's date in the lab's time zone.
 - The parts together: src/talk.tests compares the server's replies with a plain model's, through hang-ups and restarts.
 - The largest lab, which test/run.stet puts through the built server.
+- That a technician whose computer has died can sign in again. This takes four minutes, so run it by hand: `stet build && slow/dead_technicians.py tmp/main`.

@@ -9,7 +9,7 @@ I ran the built server on real sockets, and tried:
 - 10,000 technicians in line, who were all served in order, and 100,000 instruments from one connection.
 
 ### Bugs
-1. **A technician whose computer dies in line is locked out for a quarter of an hour, if they're then given an instrument.**
+1. **A technician whose computer dies in line is locked out for a quarter of an hour, if they're then given an instrument.** (Fixed.)
    - Input: Ann sends `HELLO ann` and `NEXT`, and then her computer drops off the network without closing the connection. Twenty seconds later the desk adds an instrument, which is assigned to her. She sends `HELLO ann` from another computer.
    - Right answer: `OK working …` within about three minutes, since NOTES.md says that a dead connection is dropped by then. Only she can finish the work or put it back, so everyone who needs that standard is waiting too.
    - What happened: she was still told `ERR name_in_use` after 14 minutes, when I stopped. Two others who died at the same moment, and were sent nothing, could sign in after 195 seconds.

@@ -177,6 +177,16 @@ test "a technician has one connection, and a connection has one technician" {
   })
 }
 
+// The simulated network ignores this setting, so slow/dead_technicians.py tests what it does.
+test "a technician's connection has a time limit on replies that aren't acknowledged" {
+  with_server(() => {
+    sign_in(["ann"])
+    expect Sockets.set_option.calls.any(
+      call => call.args.what is :user_timeout and call.args.value is :time(limit) and limit <= 90s
+    )
+  })
+}
+
 test "when technicians ask at once, one standard goes to just one of them" {
   with_server(() => {
     stock(["STANDARD volt", "INSTRUMENT meter volt 2027-01-07", "INSTRUMENT probe volt 2027-01-08"])

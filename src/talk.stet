@@ -1,6 +1,7 @@
 // Handles one connection: it reads each line, carries out the request, and sends the reply.
 import error
 import net
+import sockets { SocketOption }
 import tasks
 import zone
 import server/listener
@@ -13,6 +14,11 @@ import ./refusal { Refusal }
 import ./replies
 
 const max_line_size = 1_024
+
+// A technician's computer counts as dead once it has acknowledged nothing for this long. A reply
+// starts the count again, so one that dies in line can stay signed in for up to twice as long.
+const dead_after = 90s
+const probe_after = 10s  // This leaves time for several probes, since some may be lost.
 
 pub const options: listener.Options = listener.Options {
   idle_timeout: 10m,
@@ -146,7 +152,7 @@ fn respond(
       badge = Floor.sign_in(technician) else fail Refusal.name_in_use
       bench = records.bench(technician)
       session = Session { badge, bench }
-      connection.idle_timeout = forever  // A job can take days. TCP keepalive drops a dead client.
+      stay_open_while_alive(edit connection)
       replies.bench(bench, calendar.today(lab_zone))
     }
     :next => {
@@ -160,6 +166,20 @@ fn respond(
       current.bench = records.report(current.badge.technician, news)
       replies.bench(current.bench, calendar.today(lab_zone))
     }
+  }
+}
+
+// A job can take days, so a technician may be silent for as long as their computer is alive. The
+// default keepalive isn't enough to tell, since it's suspended while a reply is unacknowledged.
+fn stay_open_while_alive(edit connection: listener.Connection) {
+  connection.idle_timeout = forever
+  set_time_option(connection.socket, :keepalive_idle, probe_after)
+  set_time_option(connection.socket, :user_timeout, dead_after)
+}
+
+fn set_time_option(socket: net.Conn, option: SocketOption, time: Duration) {
+  if Sockets.set_option(socket, option, :time(time)) is :failed(reason) {
+    Log.line("can't set {option.name}, so a dead client may stay signed in longer: {reason.name}")
   }
 }
 
