@@ -21,3 +21,4 @@
 - A finished instrument is forgotten, so its name can be added again for the next recall. The desk can't edit or remove an instrument or a standard.
 - Names are compared exactly, so `dmm-7` and `DMM-7` are two instruments.
 - A connection that hasn't said `HELLO` is closed after ten silent minutes. A technician's isn't, though one that has died is dropped within about three minutes, and their name is in use until then. A break in the network of over a minute or so can drop a live one too.
+- Any connection is closed if it leaves a line unfinished for a minute, other than during a wait.

@@ -27,4 +27,4 @@ I tried each of these. They follow NOTES.md or README.md, but could hurt a user.
 ### Seen, and not counted as bugs
 - Each change costs a pass over the queue while no instrument can be done. Importing 100,000 then took 42 to 77 seconds, depending on the names' length, against 11 with a standard free.
 - A waiter who sends 800 KB more after `NEXT` and then hangs up isn't noticed, and is given an instrument. With 160 KB it's noticed. This is a documented limit of server/waiters.
-- A technician who leaves a line unfinished for a minute is disconnected. It's deliberate, but NOTES.md doesn't say so.
+- A technician who leaves a line unfinished for a minute is disconnected. It's deliberate, and is now in NOTES.md.

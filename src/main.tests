@@ -67,6 +67,15 @@ test "a line that isn't a request closes the connection, and the lines after it 
   })
 }
 
+test "a line that's left unfinished for a minute closes even a technician's connection" {
+  with_server(() => {
+    sign_in(["ann"])
+    expect not write_bytes("ann", "NEX", 55s).is_closed()
+    expect write_bytes("ann", "", 10s).is_closed()
+    expect send("again", "HELLO ann") == "OK idle"
+  })
+}
+
 test "a change that doesn't fit on the disk is refused, and can be sent again" {
   with_server(() => {
     expect send("desk", "STANDARD volt") == "OK"
