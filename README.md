@@ -48,19 +48,19 @@ A refusal is `ERR reason`, and changes nothing. src/refusal.stet explains the re
 - An instrument is handed out only if its standard is free, and that standard is then reserved until the same technician returns it.
 - No instrument with a free standard is passed over for one with a later deadline, or for one with the same deadline that was added later. An idle technician whose turn comes gets nothing only if every instrument's standard is out.
 - A standard stays on record for good, and an instrument until the technician who has it reports it done.
-- Each command is carried out exactly when it's allowed, and touches no other technician's bench. A refused one changes nothing. The desk may add any new name within the limits, if an instrument's standard is on record.
+- Each command is carried out exactly when the lab's rules allow it, and otherwise changes nothing. It touches no other technician's bench. The desk may add any new name within the limits, if an instrument's standard is on record.
 - The count of days is the difference between two calendar dates, is negative exactly when the deadline is the earlier one, and is lower for an earlier deadline.
-- A page of the queue is in order, has only instruments that aren't on a bench, and has all of them if they fit.
+- A page of the queue is in order, and has only instruments that aren't on a bench. If the queue fits on one page, none is missing.
 
 **The line** (src/line.stet and src/floor.stet)
 - First come, first served: a technician joins at the back, nobody gets ahead of them, and they keep that place until their wait ends. The server only asks for an instrument for the technician who is first.
-- A name that's signed in can't be signed in again until it's signed out.
+- A name that's signed in can't be signed in again until it's signed out. It's only tested that signing out happens when the connection ends, and no sooner.
 
 **A request** (src/talk.stet)
-- Once parsed, a request to change the records sends just that command, and a connection only acts as the technician who signed in on it.
-- A change is only confirmed after the state machine has answered it. A technician's reply has the bench from that answer, with the instrument's own name, standard and deadline.
+- A request makes no change to the records but the one that it asks for, and a connection only acts as the technician who signed in on it.
+- A change is only answered with `OK` once it's saved. A technician is then told the bench that was saved, with the instrument's own name, standard and deadline.
 
-These proofs stop at Stet's libraries. They take it that server/state_machine runs `apply` on each command, saves it and gives back its answer.
+These proofs begin once a request is parsed, and stop at Stet's libraries. They take it that server/state_machine runs `apply` on each command, saves it and gives back its answer.
 
 ## What's checked at run time
 - A saved lab is checked as it's loaded: no instrument is on two benches or without its standard, and every standard that it names is on record.
@@ -69,7 +69,9 @@ These proofs stop at Stet's libraries. They take it that server/state_machine ru
 ## What's only tested
 - That a technician joins the line as soon as `NEXT` is read, is woken when it's their turn and there's work, and leaves it on hanging up.
 - That confirmed changes survive hang-ups, crashes, power failures and a bad disk.
-- Parsing, which reason a refusal gives, the text of the listings, the queue's later pages, the list of standards, the count of those waiting, and today's date in the lab's time zone.
+- That every request gets a reply, that an `ERR` gives the right reason, and that nothing has changed unless it's `ERR unsure`.
+- What the desk is shown: the text of the listings, their totals, which instruments are on each page of a longer queue, the list of standards and the count of those waiting.
+- Parsing, and today's date in the lab's time zone.
 - The parts together: src/talk.tests compares the server's replies with a plain model's, through hang-ups and restarts.
 - The largest lab, which test/run.stet puts through the built server.
 - That a technician whose computer has died can sign in again. This takes four minutes, so run it by hand: `stet build && slow/dead_technicians.py tmp/main`.

@@ -14,6 +14,9 @@ I ran the built server on real sockets, and tried:
    - Right answer: `OK working …` within about three minutes, since NOTES.md says that a dead connection is dropped by then. Only she can finish the work or put it back, so everyone who needs that standard is waiting too.
    - What happened: she was still told `ERR name_in_use` after 14 minutes, when I stopped. Two others who died at the same moment, and were sent nothing, could sign in after 195 seconds.
 
+### What's called proved
+Four slips that I planted left every claim true: swapping `ERR unsure` with `ERR try_later`, signing a name out while it's connected, leaving urgent instruments off the first page of a long queue, and showing the wrong page. README.md now says that those jobs are only tested.
+
 ### For the owner to decide
 I tried each of these. They follow NOTES.md or README.md, but could hurt a user.
 - **An instrument that can't be done blocks its standard.** If it's missing or broken, `PUTBACK` returns it to the same rank, so it's handed out again ahead of all that need that standard and are due later. The only way past it is a false `DONE`. The same goes for correcting a mistyped deadline. The desk could be given a way to withdraw an instrument.
