@@ -265,6 +265,28 @@ test "a shutdown tells those who are waiting, and work is still assigned after i
   })
 }
 
+// ## Lines with no words
+
+test "a technician who presses Enter while waiting gets the work, and stays connected" {
+  with_server(() => {
+    stock(["STANDARD volt"])
+    sign_in(["ann"])
+    expect send("ann", "NEXT\n\n") == ""
+    stock(["INSTRUMENT meter volt 2027-01-10"])
+    expect write_bytes("ann", "", 1s).bytes().utf8_lossy() == "OK working meter volt 2027-01-10 3\n"
+    expect send("ann", "DONE meter") == "OK holding volt"
+  })
+}
+
+test "lines with no words get no reply, but half a request still closes the connection" {
+  with_server(() => {
+    expect write_bytes("desk", "\n   \n\r\nWAITING\n", 1s).bytes().utf8_lossy() == "OK 0\n"
+    reply = write_bytes("desk", "WITHDRAW\n", 1s)
+    expect reply.bytes() == "ERR bad_command\n"
+    expect reply.is_closed()
+  })
+}
+
 // ## Finishing and returning
 
 // Gives Ann the meter, and has Bob wait for the probe, which needs the same standard.
