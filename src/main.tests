@@ -287,6 +287,55 @@ test "lines with no words get no reply, but half a request still closes the conn
   })
 }
 
+table Blank       | text: Str {
+  space           | " "
+  tab             | "\t"
+  carriage_return | "\r"
+  form_feed       | "\u{c}"
+  held_down_space | " ".repeat(1_100)  // This is longer than a request may be.
+}
+
+type Blanks = List<Blank> where it.size <= 4
+
+fn line_of(blanks: Blanks) -> Text { blanks.map(blank => Text(blank.text)).join("") }
+
+test "a line with no words gets no reply and changes nothing, whatever its sender is doing" (
+  blanks: Blanks,
+) {
+  with_server(() => {
+    stock(["STANDARD volt", "STANDARD mass", "STANDARD heat"])
+    stock(["INSTRUMENT meter volt 2027-01-07", "INSTRUMENT scale mass 2027-01-07"])
+    sign_in(["idle", "working", "holding", "first", "second"])
+    expect send("working", "NEXT") == "OK working meter volt 2027-01-07 0"
+    expect send("holding", "NEXT\nDONE scale").ends_with("OK holding mass")
+    for name in ["first", "second"] { expect send(name, "NEXT") == "" }
+
+    for name in ["newcomer", "desk", "idle", "working", "holding", "first"] {
+      reply = write_bytes(name, "{line_of(blanks)}\n", 1s)
+      expect reply.bytes().is_empty() and not reply.is_closed()
+    }
+
+    wait(2m)  // It mustn't count as the start of a request, which has a minute to arrive.
+    expect send("newcomer", "INSTRUMENT oven heat 2027-01-07") == "OK"
+    expect receive("first") == "OK working oven heat 2027-01-07 0"
+    expect send("desk", "WAITING") == "OK 1"
+    expect send("first", "DONE oven") == "OK holding heat"
+    expect send("idle", "HELLO idle") == "ERR signed_in"
+    expect send("working", "DONE meter") == "OK holding volt"
+    expect send("holding", "RETURN mass") == "OK idle"
+  })
+}
+
+test "anything else among the blanks still closes the connection" (before: Blanks, after: Blanks) {
+  with_server(() => {
+    for stray in ["x", "\u{0}", "\u{b}", "\u{a0}"] {
+      reply = write_bytes("stranger", "{line_of(before)}{stray}{line_of(after)}\nWAITING\n", 1s)
+      expect reply.bytes() == "ERR bad_command\n" and reply.is_closed()
+      close("stranger")
+    }
+  })
+}
+
 // ## Finishing and returning
 
 // Gives Ann the meter, and has Bob wait for the probe, which needs the same standard.
