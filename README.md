@@ -8,7 +8,7 @@ A TCP server that hands a calibration lab's instruments to its bench technicians
 The lab's records are kept in the `--data` folder. Days are counted in the machine's time zone, or the one in `TZ`. There are no passwords and no encryption, so listen only where everyone is trusted. Stop it with SIGTERM before you upgrade, since a new build won't start on the log that a killed one left.
 
 ## The protocol
-A request is one line of words, so `nc 127.0.0.1 7000` will do as a client. On 2027-01-07:
+A request is one line of words, so `nc 127.0.0.1 7000` will do as a client. A line with no words is ignored, and any other line that isn't a request closes the connection. On 2027-01-07:
 
     STANDARD volt-ref                       OK
     INSTRUMENT dmm-7 volt-ref 2027-01-05    OK

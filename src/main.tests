@@ -59,7 +59,7 @@ test "a name is up to 64 characters of printable ASCII" {
 
 test "a line that isn't a request closes the connection, and the lines after it aren't run" {
   with_server(() => {
-    line: Text = each("", "STANDARD", "standard volt", "x".repeat(2_000))
+    line: Text = each("STANDARD", "standard volt", "x".repeat(2_000))
     reply = write_bytes("stranger", "{line}\nSTANDARD volt\n", 1s)
     expect reply.bytes() == "ERR bad_command\n"
     expect reply.is_closed()
@@ -284,6 +284,14 @@ test "lines with no words get no reply, but half a request still closes the conn
     reply = write_bytes("desk", "WITHDRAW\n", 1s)
     expect reply.bytes() == "ERR bad_command\n"
     expect reply.is_closed()
+  })
+}
+
+test "a blank line that arrives slowly takes none of the next request's minute" {
+  with_server(() => {
+    sign_in(["ann"])
+    for part in [" ", "\n ", "\nWAIT"] { expect not write_bytes("ann", part, 50s).is_closed() }
+    expect send("ann", "ING") == "OK 0"
   })
 }
 

@@ -51,7 +51,12 @@ pub fn handle_connection(edit connection: listener.Connection, lab_zone: zone.Zo
   var session: Session? = none
   loop {
     connection.mark_idle()  // A shutdown doesn't wait for a connection that is between requests.
-    line = connection.read_line(max_line_size)
+    line = connection.read_line(max_line_size) catch :too_long {
+      skip_long_blank_line(edit connection)
+      continue
+    }
+
+    if line.trim().is_empty() { continue }
     reply = respond(edit connection, edit session, protocol.parse(line), lab_zone) catch e {
       match e {
         // The client may be speaking another protocol, so its later lines mustn't be run.
@@ -69,6 +74,15 @@ pub fn handle_connection(edit connection: listener.Connection, lab_zone: zone.Zo
     }
 
     connection.send("{reply}\n")
+  }
+}
+
+// A line with no words is ignored however long it is. Any other long line ends the connection.
+fn skip_long_blank_line(edit connection: listener.Connection) {
+  loop {
+    byte = connection.read_exact(1)[0]
+    if byte == '\n' { return }
+    if not byte.is_space() { fail listener.EndReason.too_long }
   }
 }
 
