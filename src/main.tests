@@ -186,6 +186,18 @@ test "a technician has one connection, and a connection has one technician" {
   })
 }
 
+test "a technician who has finished, and is still connected, can't be impersonated" {
+  with_server(() => {
+    stock(["STANDARD volt", "INSTRUMENT meter volt 2027-01-10"])
+    sign_in(["ann"])
+    expect send("ann", "NEXT") == "OK working meter volt 2027-01-10 3"
+    expect send("ann", "DONE meter") == "OK holding volt"
+    expect send("other", "HELLO ann") == "ERR name_in_use"
+    expect send("other", "RETURN volt") == "ERR no_hello"
+    expect send("desk", "STANDARDS") == "OK 1 of 1\nvolt out ann"
+  })
+}
+
 // The simulated network ignores this setting, so slow/dead_technicians.py tests what it does.
 test "a technician's connection has a time limit on replies that aren't acknowledged" {
   with_server(() => {
