@@ -54,7 +54,7 @@ A refusal is `ERR reason`, and changes nothing. src/refusal.stet explains the re
 
 **The line** (src/line.stet and src/floor.stet)
 - First come, first served: a technician joins at the back, nobody gets ahead of them, and they keep that place until their wait ends. The server only asks for an instrument for the technician who is first.
-- A name that's signed in can't be signed in again until it's signed out. It's only tested that signing out happens when the connection ends, and no sooner.
+- A name that's signed in can't be signed in again until it's signed out. Once a `HELLO` is accepted, no request signs that name out, whether it's accepted or refused, and nor does anything between two requests.
 
 **A request** (src/talk.stet)
 - A request makes no change to the records but the one that it asks for, and a connection only acts as the technician who signed in on it.
@@ -68,6 +68,7 @@ These proofs begin once a request is parsed, and stop at Stet's libraries. They 
 
 ## What's only tested
 - That a technician joins the line as soon as `NEXT` is read, is woken when it's their turn and there's work, and leaves it on hanging up.
+- That a name is free again once its connection ends.
 - That confirmed changes survive hang-ups, crashes, power failures and a bad disk.
 - That every request gets a reply, that an `ERR` gives the right reason, and that nothing has changed unless it's `ERR unsure`.
 - What the desk is shown: the text of the listings, their totals, which instruments are on each page of a longer queue, the list of standards and the count of those waiting.

@@ -16,7 +16,10 @@ const retry_delay = 500ms
 
 // The right to act as a technician, which one connection has at a time. So nobody has two places in
 // line, and nothing else changes their bench. It's released however the connection ends.
-pub unique type Badge { pub readonly technician: Technician } cleanup Floor.sign_out(technician)
+pub unique type Badge { pub readonly technician: Technician } cleanup hand_in(technician)
+
+// This is private, so other modules can only sign a name out by dropping its Badge.
+fn hand_in(technician: Technician) { Floor.sign_out(technician) }
 
 // A technician's place in line, which they give up however their wait ends.
 pub unique type Place { pub readonly technician: Technician } cleanup Floor.leave(technician)

@@ -19,6 +19,10 @@ claim never uses state_machine.call_all except [records.execute, state_machine.l
 claim never uses Floor.join except [floor.wait_for_instrument]
 claim never uses Floor.leave except [floor.wait_for_instrument]
 
+// **A name is only signed out by dropping its Badge,** which only a connection does.
+claim never uses Floor.sign_out except [floor.hand_in]
+claim never uses floor.hand_in except [talk.handle_connection]
+
 data Options is cli.Cli {
   listen: net.Address,  // where technicians and the front desk connect
   data: cli.File?,      // the folder that holds the lab's records (data by default)

@@ -198,6 +198,49 @@ test "a technician who has finished, and is still connected, can't be impersonat
   })
 }
 
+// It asks twice, since a HELLO that's refused mustn't free the name either.
+fn expect_in_use(technicians: [Str]) {
+  for name in technicians {
+    expect send("other", "HELLO {name}\nHELLO {name}") == "ERR name_in_use\nERR name_in_use"
+  }
+}
+
+test "a name stays signed in after any request, whether it's accepted or refused" {
+  with_server(() => {
+    sign_in(["ann", "bob"])
+    for (request, reply) in [
+      ("", ""),
+      ("STANDARD volt", "OK"),
+      ("STANDARD volt", "ERR exists"),
+      ("STANDARD µV", "ERR bad_name"),
+      ("INSTRUMENT meter volt 2027-01-07", "OK"),
+      ("INSTRUMENT probe mass 2027-01-07", "ERR no_standard"),
+      ("INSTRUMENT probe volt soon", "ERR bad_date"),
+      ("QUEUE 1", "OK 0 of 1"),
+      ("QUEUE x", "ERR bad_number"),
+      ("STANDARDS 1", "OK 0 of 1"),
+      ("WAITING", "OK 0"),
+      ("HELLO ann", "ERR signed_in"),
+      ("HELLO bob", "ERR signed_in"),
+      ("NEXT", "OK working meter volt 2027-01-07 0"),
+      ("NEXT", "ERR busy"),
+      ("RETURN volt", "ERR unfinished"),
+      ("PUTBACK meter", "OK holding volt"),
+      ("DONE meter", "ERR not_yours"),
+      ("RETURN volt", "OK idle"),
+      ("NEXT", "OK working meter volt 2027-01-07 0"),
+      ("DONE meter", "OK holding volt"),
+    ] {
+      expect send("ann", request) == reply
+      expect_in_use(["ann", "bob"])
+    }
+
+    set_disk_fault(:full)
+    expect send("ann", "RETURN volt") == "ERR try_later"
+    expect_in_use(["ann", "bob"])
+  })
+}
+
 // The simulated network ignores this setting, so slow/dead_technicians.py tests what it does.
 test "a technician's connection has a time limit on replies that aren't acknowledged" {
   with_server(() => {

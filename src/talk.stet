@@ -48,8 +48,14 @@ pub fn handle_connection(edit connection: listener.Connection, lab_zone: zone.Zo
         and sent == "{reply}\n".bytes)
   }
 
+  // **Nothing between two requests signs a name out,** since the session, which holds the Badge, is
+  // kept from the moment that a HELLO is accepted.
+  claim before respond(_, current, _, _) { (current is none) == (records.bench never returned _) }
+
   var session: Session? = none
   loop {
+    invariant (session is none) == (records.bench never returned _)
+
     connection.mark_idle()  // A shutdown doesn't wait for a connection that is between requests.
     line = connection.read_line(max_line_size) catch :too_long {
       skip_long_blank_line(edit connection)
@@ -113,6 +119,14 @@ fn respond(
   claim before records.add_standard(name) { request == :add_standard(name) }
   claim before records.add_instrument(name, standard, deadline) {
     request == :add_instrument(name, standard, deadline)
+  }
+
+  // A session begins once HELLO has read the bench, and no request ends it.
+  claim (session is none) == (old session is none and records.bench never returned _)
+
+  // **No request signs a name out,** unless it's a first HELLO that can't read the records.
+  claim if succeeds or fails {
+    Floor.sign_out never called or (session is none and records.bench failed)
   }
 
   // **A request that may be made isn't turned away here.**

@@ -91,6 +91,12 @@ fn Day.check_listings(self) {
   expect exchange("desk", "WAITING\n") == "OK {@line.size}"
 }
 
+// Everyone is connected between steps, whether they're idle, waiting, working or holding.
+fn check_names_are_in_use() {
+  expect exchange("impostor", Person.all.map(person => "HELLO {person.name}\n").join(""))
+    == Person.all.map(_ => Text("ERR name_in_use")).join("\n")
+}
+
 // Half of the steps are the one that the technician should take next, so that work gets done.
 fn Day.choose(self, edit rng: random.Rng) -> Step {
   person = Person.all[rng.below(3)]
@@ -136,7 +142,7 @@ test "the server agrees with the model and a plain line, through hang-ups and re
           }
 
           start([])
-          close("desk")
+          for name in ["desk", "impostor"] { close(name) }
           for person in Person.all { day.reconnect(person) }
         }
         1..=3 => day.reconnect(Person.all[rng.below(3)])
@@ -144,6 +150,7 @@ test "the server agrees with the model and a plain line, through hang-ups and re
       }
 
       day.check_listings()
+      check_names_are_in_use()
     }
   })
 }
