@@ -35,8 +35,8 @@ pub data Loan { technician: Technician, instrument: InstrumentName? }
 // What one technician has.
 pub type Bench = idle | working(Instrument) | holding(StandardName)
 
-// `instruments` has all that aren't finished, even those on a bench, so one that's put back keeps
-// its place. A standard is free unless it's in `loans`.
+// `instruments` has all that aren't finished or withdrawn, even those on a bench, so one that's put
+// back keeps its place. A standard is free unless it's in `loans`.
 pub type Lab {
   pub readonly standards: Set<StandardName> = Set(),
   pub readonly instruments: Map<InstrumentName, Instrument> = Map(),
@@ -93,8 +93,8 @@ pub type Lab {
     }
   }
 
-  // **An instrument stays on record, unchanged, until it's finished.**
-  claim every method except [finish] {
+  // **An instrument stays on record, unchanged, until it's finished or withdrawn.**
+  claim every method except [finish, withdraw] {
     every name, instrument in old @instruments { @instruments.get(name) == instrument }
   }
 
@@ -115,6 +115,10 @@ pub spec fn Lab.accepts_standard(self, name: StandardName) -> Bool {
 
 pub spec fn Lab.accepts_instrument(self, name: InstrumentName, standard: StandardName) -> Bool {
   not @instruments.has(name) and @standards.has(standard) and @instruments.size < 100_000
+}
+
+pub spec fn Lab.accepts_withdrawal(self, name: InstrumentName) -> Bool {
+  @instruments.has(name) and not @is_on_a_bench(name)
 }
 
 pub fn Lab.add_standard(edit self, name: StandardName) {
@@ -153,6 +157,22 @@ pub fn Lab.add_instrument(
   if @instruments.size >= max_instruments { fail Refusal.full }
   @instruments[name] = Instrument { name, standard, deadline, arrival: @arrivals }
   @arrivals += 1
+}
+
+// Takes an instrument that isn't on a bench off the records, even if its standard is out.
+pub fn Lab.withdraw(edit self, name: InstrumentName) {
+  claim succeeds == (old self).accepts_withdrawal(name)
+  claim if succeeds { not @instruments.has(name) } else { identical(self, old self) }
+  claim every other: InstrumentName {
+    other == name or @instruments.get(other) == (old @instruments).get(other)
+  }
+
+  // **Withdrawing never takes anything off a bench.**
+  claim identical(@loans, old @loans)
+
+  instrument = @instruments.get(name) else fail Refusal.no_instrument
+  if @loans.get(instrument.standard)?.instrument == name { fail Refusal.on_bench }
+  @instruments.swap_remove(name)
 }
 
 // ## The benches

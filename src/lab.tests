@@ -43,6 +43,19 @@ test "an instrument is passed over until its standard is returned, even once the
   expect lab.hand_out("cy")?.name == "probe"
 }
 
+test "withdrawing keeps the order of ties, and a name that's added again goes behind them" {
+  var lab = Lab.new()
+  lab.add_standard("volt")
+  for name in ["a", "b", "c", "d"] {
+    lab.add_instrument(InstrumentName(name), "volt", date("2027-02-01"))
+  }
+
+  lab.withdraw("a")
+  lab.add_instrument("a", "volt", date("2027-02-01"))
+  expect lab.queue(0).rows.map(row => Text(row.name)) == ["b", "c", "d", "a"]
+  expect lab.hand_out("ann")?.name == "b"
+}
+
 // ## Against the model
 
 fn Lab.run(edit self, step: Step) {
@@ -52,6 +65,7 @@ fn Lab.run(edit self, step: Step) {
       deadline = date("2027-01-01").plus_days(days_left) else panic("the offset is small")
       @add_instrument(InstrumentName(item.name), StandardName(needs.name), deadline)
     }
+    :withdraw(item) => @withdraw(InstrumentName(item.name))
     :hand_out(person) => _ = @hand_out(Technician(person.name))
     :finish(person, item) => @finish(Technician(person.name), InstrumentName(item.name))
     :put_back(person, item) => @put_back(Technician(person.name), InstrumentName(item.name))
@@ -95,12 +109,13 @@ test "the lab agrees with the model over a long day" (seed: u32) {
     person = Person.all[rng.below(3)]
     reference = Reference.all[rng.below(3)]
     item = Item.all[rng.below(5)]
-    step: Step = match rng.below(6) {
+    step: Step = match rng.below(7) {
       0 => :add_standard(reference)
       1 => :add_instrument(item, reference, rng.below(5) - 2)
       2 => :hand_out(person)
       3 => :finish(person, item)
       4 => :put_back(person, item)
+      5 => :withdraw(item)
       else => :return_standard(person, reference)
     }
 

@@ -10,6 +10,7 @@ pub type Offset = Int where -2 <= it <= 2
 pub type Step =
   | add_standard(Reference)
   | add_instrument(Item, Reference, Offset)
+  | withdraw(Item)
   | hand_out(Person)
   | finish(Person, Item)
   | put_back(Person, Item)
@@ -49,6 +50,11 @@ pub fn Model.run(edit self, step: Step) {
       if @entries.any(entry => entry.item == item) { fail Refusal.exists }
       if not @knows(needs) { fail Refusal.no_standard }
       @entries.push(Entry { item, needs, days_left })
+    }
+    :withdraw(item) => {
+      at = @entries.find_where(entry => entry.item == item) else fail Refusal.no_instrument
+      if @entries[at].holder is not none { fail Refusal.on_bench }
+      _ = @entries.remove(at)
     }
     :hand_out(person) => {
       if @out.any(pair => pair.1 == person) { fail Refusal.busy }

@@ -37,6 +37,7 @@ fn request_for(step: Step) -> (Person?, Text) {
     :add_standard(reference) => (none, "STANDARD {reference.name}")
     :add_instrument(item, needs, days_left) =>
       (none, "INSTRUMENT {item.name} {needs.name} {deadline(days_left)}")
+    :withdraw(item) => (none, "WITHDRAW {item.name}")
     :hand_out(person) => (person, "NEXT")
     :finish(person, item) => (person, "DONE {item.name}")
     :put_back(person, item) => (person, "PUTBACK {item.name}")
