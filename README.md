@@ -21,6 +21,7 @@ A request is one line of words, so `nc 127.0.0.1 7000` will do as a client. A li
 |-|-|
 | `STANDARD name` | Add a standard, up to 10,000 |
 | `INSTRUMENT name standard yyyy-mm-dd` | Add an instrument, up to 100,000 unfinished ones |
+| `WITHDRAW instrument` | Take an instrument off the records, unless it's on a bench. To correct a deadline, withdraw it and add it again |
 | `QUEUE [skip]` | List the instruments that aren't on a bench, most urgent first, as `name standard deadline days` |
 | `STANDARDS [skip]` | List the standards, as `name free` or `name out technician [instrument]` |
 | `WAITING` | Count the technicians in line, as `OK n` |

@@ -2,7 +2,8 @@
 import tasks
 import time
 import server/scenarios {
-  checkpoint, close, move_clock, power_loss, send_sigterm, set_disk_fault, start, wait, write_bytes,
+  checkpoint, close, kill, move_clock, power_loss, send_sigterm, set_disk_fault, start, wait,
+  write_bytes,
 }
 
 with scenarios
@@ -216,6 +217,9 @@ test "a name stays signed in after any request, whether it's accepted or refused
       ("INSTRUMENT meter volt 2027-01-07", "OK"),
       ("INSTRUMENT probe mass 2027-01-07", "ERR no_standard"),
       ("INSTRUMENT probe volt soon", "ERR bad_date"),
+      ("INSTRUMENT probe volt 2027-01-07", "OK"),
+      ("WITHDRAW probe", "OK"),
+      ("WITHDRAW probe", "ERR no_instrument"),
       ("QUEUE 1", "OK 0 of 1"),
       ("QUEUE x", "ERR bad_number"),
       ("STANDARDS 1", "OK 0 of 1"),
@@ -224,6 +228,7 @@ test "a name stays signed in after any request, whether it's accepted or refused
       ("HELLO bob", "ERR signed_in"),
       ("NEXT", "OK working meter volt 2027-01-07 0"),
       ("NEXT", "ERR busy"),
+      ("WITHDRAW meter", "ERR on_bench"),
       ("RETURN volt", "ERR unfinished"),
       ("PUTBACK meter", "OK holding volt"),
       ("DONE meter", "ERR not_yours"),
@@ -474,6 +479,68 @@ test "the desk can see where each standard is, and how many technicians are wait
     expect send("ann", "RETURN volt") == "OK idle"
     expect send("desk", "STANDARDS") == "OK 2 of 2\nvolt out bob probe\nmass free"
     expect send("desk", "WAITING") == "OK 0"
+  })
+}
+
+// ## Withdrawing
+
+test "an instrument can be withdrawn once it's put back, and its standard stays out" {
+  with_server(() => {
+    stock(["STANDARD volt", "INSTRUMENT lost volt 2027-01-02", "INSTRUMENT meter volt 2027-01-10"])
+    sign_in(["ann"])
+    expect send("ann", "NEXT") == "OK working lost volt 2027-01-02 -5"
+    expect send("desk", "WITHDRAW lost") == "ERR on_bench"
+    expect send("ann", "PUTBACK lost") == "OK holding volt"
+    expect send("desk", "WITHDRAW lost") == "OK"
+    expect send("desk", "STANDARDS") == "OK 1 of 1\nvolt out ann"
+
+    expect send("ann", "RETURN volt") == "OK idle"
+    expect send("ann", "NEXT") == "OK working meter volt 2027-01-10 3"
+  })
+}
+
+test "a withdrawn name that's added again ranks as new, even after a kill" {
+  with_server(() => {
+    stock(["STANDARD volt", "INSTRUMENT a volt 2017-03-01", "INSTRUMENT b volt 2027-03-01"])
+    stock(["WITHDRAW a", "INSTRUMENT a volt 2027-03-01"])
+    kill()
+    start([])
+    expect send("later", "QUEUE") == "OK 2 of 2\nb volt 2027-03-01 53\na volt 2027-03-01 53"
+  })
+}
+
+test "only a queued instrument can be withdrawn, and not one on an absent technician's bench" {
+  with_server(() => {
+    stock(["STANDARD volt", "INSTRUMENT meter volt 2027-01-10", "INSTRUMENT probe volt 2027-01-11"])
+    sign_in(["ann"])
+    expect send("ann", "NEXT") == "OK working meter volt 2027-01-10 3"
+    close("ann")
+    expect send("desk", "WITHDRAW meter") == "ERR on_bench"
+    expect send("desk", "WITHDRAW probe") == "OK"
+    expect send("desk", "WITHDRAW probe") == "ERR no_instrument"
+
+    expect send("ann", "HELLO ann") == "OK working meter volt 2027-01-10 3"
+    expect send("ann", "DONE meter") == "OK holding volt"
+    expect send("desk", "WITHDRAW meter") == "ERR no_instrument"
+    expect send("desk", "WITHDRAW volt") == "ERR no_instrument"
+    expect send("desk", "WITHDRAW {"x".repeat(65)}") == "ERR bad_name"
+  })
+}
+
+test "withdrawing what technicians are waiting for costs nobody their place" {
+  with_server(() => {
+    stock(["STANDARD volt", "INSTRUMENT meter volt 2027-01-10", "INSTRUMENT probe volt 2027-01-11"])
+    sign_in(["ann", "bob", "cy"])
+    expect send("ann", "NEXT") == "OK working meter volt 2027-01-10 3"
+    for name in ["bob", "cy"] { expect send(name, "NEXT") == "" }
+    expect send("desk", "WITHDRAW probe") == "OK"
+    expect send("ann", "DONE meter\nRETURN volt") == "OK holding volt\nOK idle"
+    for name in ["bob", "cy"] { expect receive(name) == "" }
+    expect send("desk", "WAITING") == "OK 2"
+
+    stock(["INSTRUMENT gauge volt 2027-01-07"])
+    expect receive("bob") == "OK working gauge volt 2027-01-07 0"
+    expect send("desk", "WAITING") == "OK 1"
   })
 }
 

@@ -7,6 +7,7 @@ import ./refusal { Refusal }
 pub type Request =
   | add_standard(StandardName)
   | add_instrument(name: InstrumentName, standard: StandardName, deadline: time.Date)
+  | withdraw(InstrumentName)
   | list_queue(skip: Size)
   | list_standards(skip: Size)
   | count_waiting
@@ -19,6 +20,7 @@ pub fn parse(line: [u8]) -> Request {
     ["STANDARD", name] => :add_standard(parse_standard(name))
     ["INSTRUMENT", name, standard, deadline] =>
       :add_instrument(parse_instrument(name), parse_standard(standard), parse_date(deadline))
+    ["WITHDRAW", name] => :withdraw(parse_instrument(name))
     ["QUEUE"] => :list_queue(0)
     ["QUEUE", skip] => :list_queue(parse_skip(skip))
     ["STANDARDS"] => :list_standards(0)

@@ -16,6 +16,7 @@ pub type Command =
   | add_instrument(name: InstrumentName, standard: StandardName, deadline: time.Date)
   | hand_out(Technician)
   | report(Technician, Report)
+  | withdraw(InstrumentName)
 
 pub Command is Bytes
 
@@ -36,7 +37,7 @@ pub fn run(folder: Path, serve: concurrent fn() fails error.Error) {
   state_machine.run(Records, folder, Lab.new, config, apply, find, serve)
 }
 
-// When memory is short, only the desk is refused, so that technicians can still clear the queue.
+// When memory is short, only additions are refused, so that the queue can still be cleared.
 fn may_grow(command: Command) -> Bool { command is :add_standard(_) | :add_instrument(_, _, _) }
 
 // Is woken after each command.
@@ -47,7 +48,7 @@ pub fn changes() -> tasks.Notify { state_machine.on_change() }
 // The desk's commands have no sender.
 spec fn Command.sender(self) -> Technician? {
   match self {
-    :add_standard(_) | :add_instrument(_, _, _) => none
+    :add_standard(_) | :add_instrument(_, _, _) | :withdraw(_) => none
     :hand_out(technician) | :report(technician, _) => technician
   }
 }
@@ -56,6 +57,7 @@ spec fn Command.is_allowed(self, state: Lab) -> Bool {
   match self {
     :add_standard(name) => state.accepts_standard(name)
     :add_instrument(name, standard, _) => state.accepts_instrument(name, standard)
+    :withdraw(name) => state.accepts_withdrawal(name)
     :hand_out(technician) => state.is_idle(technician)
     :report(technician, :finished(name)) | :report(technician, :put_back(name)) =>
       state.has_on_bench(technician, name)
@@ -73,6 +75,7 @@ spec fn Command.was_carried_out(self, before: Lab, after: Lab) -> Bool {
       and every _, other in before.instruments {
         other.deadline != deadline or other.is_ahead_of(added)
       }
+    :withdraw(name) => not after.instruments.has(name)
     :hand_out(technician) => match after.bench(technician) {
       :working(given) => before.is_next(given)
       :idle => not before.has_work()
@@ -118,6 +121,7 @@ fn apply(edit state: Lab, command: Command) -> Bench? {
   claim every name: InstrumentName {
     state.instruments.get(name) == (old state).instruments.get(name)
       or (command is :add_instrument(named, _, _) | :report(_, :finished(named)) and named == name)
+      or command == :withdraw(name)
   }
 
   match command {
@@ -127,6 +131,10 @@ fn apply(edit state: Lab, command: Command) -> Bench? {
     }
     :add_instrument(name, standard, deadline) => {
       state.add_instrument(name, standard, deadline)
+      none
+    }
+    :withdraw(name) => {
+      state.withdraw(name)
       none
     }
     :hand_out(technician) => {
@@ -168,6 +176,13 @@ pub fn add_instrument(name: InstrumentName, standard: StandardName, deadline: ti
   claim if succeeds { execute returned _ }
 
   _ = execute(:add_instrument(name, standard, deadline))
+}
+
+pub fn withdraw(name: InstrumentName) {
+  claim before execute(command) { command == :withdraw(name) }
+  claim if succeeds { execute returned _ }
+
+  _ = execute(:withdraw(name))
 }
 
 pub fn hand_out(technician: Technician) -> Instrument? {

@@ -121,6 +121,8 @@ fn respond(
     request == :add_instrument(name, standard, deadline)
   }
 
+  claim before records.withdraw(name) { request == :withdraw(name) }
+
   // A session begins once HELLO has read the bench, and no request ends it.
   claim (session is none) == (old session is none and records.bench never returned _)
 
@@ -133,6 +135,7 @@ fn respond(
   claim match request {
     :add_standard(_) => records.add_standard called
     :add_instrument(_, _, _) => records.add_instrument called
+    :withdraw(_) => records.withdraw called
     :next => (old session)?.bench != :idle or floor.wait_for_instrument called
     :report(_) => old session is none or records.report called
     :hello(_) | :list_queue(_) | :list_standards(_) | :count_waiting => true
@@ -155,6 +158,7 @@ fn respond(
     match request {
       :add_standard(_) => records.add_standard returned _
       :add_instrument(_, _, _) => records.add_instrument returned _
+      :withdraw(_) => records.withdraw returned _
       :hello(technician) =>
         last records.bench(technician) returned saved and describes(result, saved)
       :next => last records.hand_out returned some(saved) and describes(result, :working(saved))
@@ -170,6 +174,10 @@ fn respond(
     }
     :add_instrument(name, standard, deadline) => {
       records.add_instrument(name, standard, deadline)
+      "OK"
+    }
+    :withdraw(name) => {
+      records.withdraw(name)
       "OK"
     }
     :list_queue(skip) => replies.queue(records.queue(skip), calendar.today(lab_zone))

@@ -103,12 +103,13 @@ fn Day.choose(self, edit rng: random.Rng) -> Step {
   person = Person.all[rng.below(3)]
   reference = Reference.all[rng.below(3)]
   item = Item.all[rng.below(5)]
-  match rng.below(14) {
+  match rng.below(15) {
     0 => :add_standard(reference)
     1..=3 => :add_instrument(item, reference, rng.below(5) - 2)
     4 => :finish(person, item)
     5 => :return_standard(person, reference)
     6 => :hand_out(person)
+    7 => :withdraw(item)
     else => {
       if @lab.entries.first_where(entry => entry.holder == person) is some(held) {
         return if rng.below(3) == 0 {
