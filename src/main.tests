@@ -544,6 +544,56 @@ test "withdrawing what technicians are waiting for costs nobody their place" {
   })
 }
 
+// Checks that the probe went to Bob or was withdrawn, and that the line is still in order. Bob was
+// waiting for it, with Cy behind him, and the standard has been returned.
+fn expect_one_winner(to_desk: Str, to_bob: Str) {
+  if to_desk == "OK" {
+    expect to_bob == ""
+    expect send("desk", "WAITING") == "OK 2"
+    stock(["INSTRUMENT gauge volt 2027-01-09"])
+    expect receive("bob") == "OK working gauge volt 2027-01-09 2"
+  } else {
+    expect to_desk == "ERR on_bench" and to_bob == "OK working probe volt 2027-01-08 1"
+    expect send("desk", "STANDARDS") == "OK 1 of 1\nvolt out bob probe"
+  }
+
+  expect receive("cy") == ""
+  expect send("desk", "WAITING") == "OK 1"
+}
+
+test "when a withdrawal and a hand-out come at once, only one succeeds" {
+  with_bob_waiting(() => {
+    sign_in(["cy"])
+    expect send("cy", "NEXT") == ""
+    expect send("ann", "DONE meter") == "OK holding volt"
+    (to_ann, to_desk) = simulate(
+      only: [],
+      () => tasks.all(() => send("ann", "RETURN volt"), () => send("desk", "WITHDRAW probe")),
+    )
+    expect to_ann == "OK idle"
+    expect_one_winner(to_desk, receive("bob"))
+  })
+}
+
+// While the first request is being saved, it still looks as if the probe is there for the second.
+test "on a slow disk, the earlier of a withdrawal and a hand-out succeeds" {
+  with_server(() => {
+    stock(["STANDARD volt", "INSTRUMENT probe volt 2027-01-08"])
+    sign_in(["bob", "cy"])
+    set_disk_fault(:slow(1s))
+    is_desk_first = each(true, false)
+    if is_desk_first { post("desk", "WITHDRAW probe") }
+    for name in ["bob", "cy"] { post(name, "NEXT") }
+    if not is_desk_first { post("desk", "WITHDRAW probe") }
+    wait(10s)
+    set_disk_fault(:ok)
+
+    to_desk = receive("desk")
+    expect (to_desk == "OK") == is_desk_first
+    expect_one_winner(to_desk, receive("bob"))
+  })
+}
+
 // ## Failures
 //
 // `simulate` runs a test many times, each with a different fault inside it: a crash, a power loss,
@@ -595,6 +645,33 @@ test "whatever fails, a standard is on one bench, and a confirmed report is kept
     if done == "OK holding volt" { expect stage >= 1 }
     if returned == "OK idle" { expect stage >= 2 }
     if to_bob.starts_with("OK") { expect stage == 3 }
+  })
+}
+
+test "whatever fails, nobody is given an instrument whose withdrawal was confirmed" {
+  with_server(() => {
+    stock(["STANDARD volt", "INSTRUMENT lost volt 2027-01-02", "INSTRUMENT meter volt 2027-01-10"])
+    reply = simulate(() => send("desk", "WITHDRAW lost"))
+    settle(["desk"])
+    power_loss()
+    start([])
+
+    sign_in(["ann"])
+    job = send("ann", "NEXT")
+    expect job == "OK working meter volt 2027-01-10 3"
+      or (job == "OK working lost volt 2027-01-02 -5" and reply != "OK")
+  })
+}
+
+test "a withdrawal that the disk refuses leaves the instrument in the queue" {
+  with_server(() => {
+    stock(["STANDARD volt", "INSTRUMENT meter volt 2027-01-07"])
+    set_disk_fault(:full)
+    expect send("desk", "WITHDRAW meter") == "ERR try_later"
+    set_disk_fault(:ok)
+    wait(5s)
+    expect send("desk", "QUEUE") == "OK 1 of 1\nmeter volt 2027-01-07 0"
+    expect send("desk", "WITHDRAW meter") == "OK"
   })
 }
 
