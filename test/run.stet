@@ -1,5 +1,5 @@
 // Runs the built server on real sockets, with as many standards and instruments as it allows and
-// hundreds of technicians, through a kill and a clean stop. PROGRAM and PORT are set by the runner.
+// hundreds of technicians, through kills and clean stops. PROGRAM and PORT are set by the runner.
 import exec
 import net
 import settings
@@ -42,7 +42,7 @@ fn add_instrument(number: Int) -> Text {
   "INSTRUMENT {name("i", number)} {name("s", number % standard_count)} {year}-{month.zero_pad(2)}-01"
 }
 
-fn add_all(port: net.Port, count: Int, request: fn(Int) -> Text) {
+fn send_all(port: net.Port, count: Int, request: fn(Int) -> Text) {
   requests = List.filled_by(count, request)
   tasks.map(requests.chunks(count / desk_count).list(), batch => {
     var desk = connect(port)
@@ -60,12 +60,20 @@ fn start(port: net.Port) -> exec.Child {
 }
 
 fn fill(port: net.Port) {
-  add_all(port, standard_count, number => "STANDARD {name("s", number)}")
-  add_all(port, instrument_count, add_instrument)
+  send_all(port, standard_count, number => "STANDARD {name("s", number)}")
+  send_all(port, instrument_count, add_instrument)
 
   var desk = connect(port)
   check(desk.ask("STANDARD extra"), "ERR full")
   check(desk.ask("INSTRUMENT extra {name("s", 0)} 2027-01-07"), "ERR full")
+
+  // A withdrawal makes room for one more.
+  check(desk.ask("WITHDRAW {name("i", 0)}"), "OK")
+  check(desk.ask("INSTRUMENT extra {name("s", 0)} 2027-01-07"), "OK")
+  check(desk.ask(add_instrument(0)), "ERR full")
+  check(desk.ask("WITHDRAW extra"), "OK")
+  check(desk.ask(add_instrument(0)), "OK")
+
   check(desk.ask("STANDARDS 9000"), "OK 1000 of 10000")
   for _ in 0..1_000 { check(desk.receive(), "s") }
   check(desk.ask("QUEUE 99000"), "OK 1000 of 100000")
@@ -111,5 +119,11 @@ fn main() {
   third = start(port)
   var desk = connect(port)
   check(desk.ask("QUEUE 100000"), "OK 0 of {instrument_count - technician_count}")
-  stop(third)
+  send_all(port, instrument_count - technician_count, number => "WITHDRAW {name("i", number)}")
+  _ = exec.stop(third, :kill, 10s)
+
+  fourth = start(port)
+  var later = connect(port)
+  check(later.ask("QUEUE"), "OK 0 of 0")
+  stop(fourth)
 }
