@@ -5,7 +5,7 @@ A TCP server that hands a calibration lab's instruments to its bench technicians
     stet release
     out/main --listen 127.0.0.1:7000 --data data
 
-The lab's records are kept in the `--data` folder. Days are counted in the machine's time zone, or the one in `TZ`. There are no passwords and no encryption, so listen only where everyone is trusted. Stop it with SIGTERM before you upgrade, since a new build won't start on the log that a killed one left.
+The lab's records are kept in the `--data` folder. Days are counted in the machine's time zone, or the one in `TZ`. There are no passwords and no encryption, so listen only where everyone is trusted. Stop it with SIGTERM before you upgrade, since a new build won't start on the log that a killed one left. If it was killed, start the old build and stop it properly, or start the new one once with `DATA_NEW_RULES=1`, which runs that log by the new build's rules.
 
 ## The protocol
 A request is one line of words, so `nc 127.0.0.1 7000` will do as a client. A line with no words is ignored, and any other line that isn't a request closes the connection. On 2027-01-07:
@@ -20,13 +20,13 @@ A request is one line of words, so `nc 127.0.0.1 7000` will do as a client. A li
 | The front desk sends | To |
 |-|-|
 | `STANDARD name` | Add a standard, up to 10,000 |
-| `INSTRUMENT name standard yyyy-mm-dd` | Add an instrument, up to 100,000 unfinished ones |
+| `INSTRUMENT name standard yyyy-mm-dd` | Add an instrument, up to 100,000 that aren't finished or withdrawn |
 | `WITHDRAW instrument` | Take an instrument off the records, unless it's on a bench. To correct a deadline, withdraw it and add it again |
 | `QUEUE [skip]` | List the instruments that aren't on a bench, most urgent first, as `name standard deadline days` |
 | `STANDARDS [skip]` | List the standards, as `name free` or `name out technician [instrument]` |
 | `WAITING` | Count the technicians in line, as `OK n` |
 
-A listing is `OK n of total` and then n lines, 1,000 at most. A name is 1 to 64 characters of printable ASCII, with no spaces.
+A listing is `OK n of total` and then n lines, 1,000 at most. Paging can skip a row when the queue changes between pages. A name is 1 to 64 characters of printable ASCII, with no spaces.
 
 | A technician sends | To |
 |-|-|
@@ -36,7 +36,15 @@ A listing is `OK n of total` and then n lines, 1,000 at most. A name is 1 to 64 
 | `PUTBACK instrument` | Send it back to the queue unfinished |
 | `RETURN standard` | Free the standard, after `DONE` or `PUTBACK` |
 
-Each of those is answered with the technician's bench: `OK idle`, `OK working instrument standard deadline days` or `OK holding standard`. Hanging up releases neither the instrument nor the standard.
+Each of those is answered with the technician's bench: `OK idle`, `OK working instrument standard deadline days` or `OK holding standard`. A hang-up can go unnoticed behind a flood of input (over 64 KB) sent during a wait, and that technician may then still be given an instrument.
+
+Hanging up releases neither the instrument nor the standard. To clear the bench of a technician who has gone, the desk signs in under their name, on a new connection. `STANDARDS` shows who has what. If the answer is `ERR name_in_use`, their own connection is still open, and has to be closed first.
+
+    HELLO ann                               OK working dmm-7 volt-ref 2027-01-05 -2
+    PUTBACK dmm-7                           OK holding volt-ref
+    RETURN volt-ref                         OK idle
+
+Then hang up, so that they can sign in again. If the instrument is missing or broken, send `WITHDRAW` before `RETURN`, or it may go straight out to someone else.
 
 A refusal is `ERR reason`, and changes nothing. src/refusal.stet explains the reasons, apart from these:
 - `try_later`: the disk is full or failing, or the server is out of room. Nothing has changed.
@@ -48,7 +56,8 @@ A refusal is `ERR reason`, and changes nothing. src/refusal.stet explains the re
 - No instrument is on two benches, and one that's on a bench has its own standard there with it. It stays there until that technician reports it done or puts it back.
 - An instrument is handed out only if its standard is free, and that standard is then reserved until the same technician returns it.
 - No instrument with a free standard is passed over for one with a later deadline, or for one with the same deadline that was added later. An idle technician whose turn comes gets nothing only if every instrument's standard is out.
-- A standard stays on record for good, and an instrument until the technician who has it reports it done.
+- A standard stays on record for good, and an instrument until the technician who has it reports it done, or the desk withdraws it.
+- An instrument can be withdrawn exactly when it's on record and not on a bench. It then isn't handed out unless it's added again, and no bench, standard or other instrument changes.
 - Each command is carried out exactly when the lab's rules allow it, and otherwise changes nothing. It touches no other technician's bench. The desk may add any new name within the limits, if an instrument's standard is on record.
 - The count of days is the difference between two calendar dates, is negative exactly when the deadline is the earlier one, and is lower for an earlier deadline.
 - A page of the queue is in order, and has only instruments that aren't on a bench. If the queue fits on one page, none is missing.
@@ -69,11 +78,12 @@ These proofs begin once a request is parsed, and stop at Stet's libraries. They 
 
 ## What's only tested
 - That a technician joins the line as soon as `NEXT` is read, is woken when it's their turn and there's work, and leaves it on hanging up.
+- That a technician who misses out to a withdrawal goes on waiting, in the same place.
 - That a name is free again once its connection ends.
-- That confirmed changes survive hang-ups, crashes, power failures and a bad disk.
+- That confirmed changes, including withdrawals, survive hang-ups, crashes, power failures and a bad disk.
 - That every request gets a reply, that an `ERR` gives the right reason, and that nothing has changed unless it's `ERR unsure`.
 - What the desk is shown: the text of the listings, their totals, which instruments are on each page of a longer queue, the list of standards and the count of those waiting.
-- Parsing, and today's date in the lab's time zone.
+- Parsing, ignoring lines with no words, and today's date in the lab's time zone.
 - The parts together: src/talk.tests compares the server's replies with a plain model's, through hang-ups and restarts.
 - The largest lab, which test/run.stet puts through the built server.
 - That a technician whose computer has died can sign in again. This takes four minutes, so run it by hand: `stet build && slow/dead_technicians.py tmp/main`.

@@ -18,7 +18,7 @@ I ran the built server on real sockets, and tried:
 Four slips that I planted left every claim true: swapping `ERR unsure` with `ERR try_later`, signing a name out while it's connected, leaving urgent instruments off the first page of a long queue, and showing the wrong page. README.md now says that those jobs are only tested.
 
 ### For the owner to decide
-I tried each of these. They follow NOTES.md or README.md, but could hurt a user.
+I tried each of these. They follow NOTES.md or README.md, but could hurt a user. (All are now settled: the desk has `WITHDRAW`, and the rest stay as built.)
 - **An instrument that can't be done blocks its standard.** If it's missing or broken, `PUTBACK` returns it to the same rank, so it's handed out again ahead of all that need that standard and are due later. The only way past it is a false `DONE`. The same goes for correcting a mistyped deadline. The desk could be given a way to withdraw an instrument.
 - **A technician who goes home keeps their standard for good.** That includes one whose computer died in line just before their turn, and who never saw the instrument. Someone has to sign in under their name to release it. The desk could be given a way to clear a bench.
 - **A stranger can act as anyone who isn't connected.** I returned Ann's standard from another connection. Nothing removes a standard, so a stranger could also use up all 10,000 for good. Passwords would stop both.
