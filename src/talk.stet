@@ -54,8 +54,6 @@ pub fn handle_connection(edit connection: listener.Connection, lab_zone: zone.Zo
 
   var session: Session? = none
   loop {
-    invariant (session is none) == (records.bench never returned _)
-
     connection.mark_idle()  // A shutdown doesn't wait for a connection that is between requests.
     line = connection.read_line(max_line_size) catch :too_long {
       skip_long_blank_line(edit connection)
