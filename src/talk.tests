@@ -133,6 +133,7 @@ test "the server agrees with the model and a plain line, through hang-ups and re
     move_clock((time.parse("2027-01-07T12:00:00Z") else panic("not a time")) - Clock.now())
     var day = Day {}, rng = random.new(seed)
     for person in Person.all { day.sign_in(person) }
+    check_names_are_in_use()
     for reference in [Reference.volt, :mass] { day.play(:add_standard(reference)) }
     for _ in 0..80 {
       match rng.below(40) {
