@@ -13,6 +13,8 @@ None.
 7. Once I'm told that an instrument is withdrawn, nobody is given it unless I add it again, even after a restart or a power failure.
 8. Withdrawing never takes anything off a bench. If a withdrawal and a hand-out of one instrument come at the same moment, only one succeeds, and a technician who misses out keeps their place.
 9. While I'm connected, nobody else can sign in under my name.
+10. No instrument is handed out, or accepted as done, while its standard is lapsed or suspended, even if I began waiting the day before.
+11. A `REDO` happens whole or not at all, even through a power failure. Once it's confirmed, every instrument that it should call back is on record and due by that deadline, and no other has changed.
 
 ## Other rules
 - Instruments with the same deadline go out in the order that they were added, and one that's put back keeps its rank.
@@ -22,8 +24,14 @@ None.
 - A full disk pauses the line, and nobody loses their place.
 - An instrument is assigned once that's saved, even if the reply never arrives. `HELLO` shows it.
 - Work stays with a technician who hangs up or goes home, with no time limit.
-- The desk can withdraw any instrument that isn't on a bench, even while its standard is out. That changes no bench, no standard, no other instrument's rank and nobody's place in line. The desk can't edit an instrument, or remove a standard.
-- A finished or withdrawn instrument is forgotten, and doesn't count toward the limit. Its name can be added again, with any deadline, and then ranks as newly added.
+- The desk can withdraw any instrument that isn't on a bench, even while its standard is out. That changes no bench, no standard, no other instrument's rank and nobody's place in line. The desk can't remove a standard, or edit an instrument other than by `REDO`.
+- A finished or withdrawn instrument is off the records, apart from its latest job, and doesn't count toward the limit. Its name can be added again, with any deadline, and then ranks as newly added.
+- An instrument whose standard is unfit keeps its rank, and those who are waiting keep their places. `CERTIFY`, `SUSPEND` and `REDO` take nothing off a bench.
+- A hand-out or a `DONE` goes by the date on which the server sends it to be saved, even if a slow disk holds the reply until after midnight.
+- If the clock is set back to a day on which a standard was fit, it's fit again, and those who are waiting are served within a second or so. Jobs stay in the order that their `DONE`s were accepted, whatever their dates.
+- A job that's replaced by the same instrument's next one takes no room among the 200,000, and doesn't count as dropped.
+- A dropped job gives `ERR too_old` for good, even if its instrument was withdrawn or has been done again.
+- A `DONE` of someone else's instrument gets `ERR not_yours`, even if its standard is unfit.
 - There are no passwords, so whoever reaches the port can act as the front desk, or as any technician who isn't connected.
 - Names are compared exactly, so `dmm-7` and `DMM-7` are two instruments.
 - A connection that hasn't said `HELLO` is closed after ten silent minutes. A technician's isn't, though one that has died is dropped within about three minutes, and their name is in use until then. A break in the network of over a minute or so can drop a live one too.
