@@ -4,8 +4,10 @@ must only panic explicitly
 
 import error
 import tasks
+import zone
 import server/listener
 import server/waiters
+import ./calendar
 import ./lab { Instrument }
 import ./line { Line }
 import ./names { Technician }
@@ -140,14 +142,18 @@ fn State.wake_first(edit self) {
 type Turn = served(Instrument) | refused(Refusal) | failed(error.Error)
 
 // Waits in line for as long as it takes, and returns the instrument that's handed out.
-pub fn wait_for_instrument(edit connection: listener.Connection, badge: Badge) -> Instrument {
-  claim before records.hand_out(technician) { technician == badge.technician }
+pub fn wait_for_instrument(
+  edit connection: listener.Connection,
+  badge: Badge,
+  lab_zone: zone.Zone,
+) -> Instrument {
+  claim before records.hand_out(technician, _) { technician == badge.technician }
   claim if succeeds { last records.hand_out returned saved and saved == result }
 
   // **A wait takes one place in line, and keeps it until it ends.**
   claim Floor.join.calls.size <= 1
   claim before Floor.join(technician) { technician == badge.technician }
-  claim before records.hand_out(_) { Floor.join called and Floor.leave never called }
+  claim before records.hand_out(_, _) { Floor.join called and Floor.leave never called }
   claim after Floor.join returned _ { Floor.leave(badge.technician) called }
   claim if succeeds or fails {
     every Floor.leave(technician) returned _ { technician == badge.technician }
@@ -162,7 +168,7 @@ pub fn wait_for_instrument(edit connection: listener.Connection, badge: Badge) -
     forever,
     waiters.WaitOptions {},
     query => Floor.answer_waiter(badge.technician, query),
-    _ => take_turn(badge.technician),
+    _ => take_turn(badge.technician, lab_zone),
   ) else fail listener.EndReason.draining
 
   match turn {
@@ -173,14 +179,17 @@ pub fn wait_for_instrument(edit connection: listener.Connection, badge: Badge) -
 }
 
 // Returns none to go on waiting, in the same place.
-fn take_turn(technician: Technician) -> Turn? {
-  claim before records.hand_out(taker) { last Floor.is_first(taker) returned true }
+fn take_turn(technician: Technician, lab_zone: zone.Zone) -> Turn? {
+  claim before records.hand_out(taker, _) { last Floor.is_first(taker) returned true }
+
+  // **A hand-out goes by the date of this turn,** and not that on which the wait began.
+  claim before records.hand_out(_, today) { last calendar.today(lab_zone) returned today }
 
   // A newcomer is offered a turn before server/waiters has checked that they're still connected.
   if not Floor.is_watched(technician) { return none }
   if not Floor.is_first(technician) { return none }
 
-  instrument = records.hand_out(technician) catch e {
+  instrument = records.hand_out(technician, calendar.today(lab_zone)) catch e {
     match e {
       Refusal(reason) => return :refused(reason)
       error.Error(failure) => {
@@ -197,14 +206,14 @@ fn take_turn(technician: Technician) -> Turn? {
 }
 
 // Tells the line whether there's work, after every change to the records, until it's canceled.
-pub fn watch_for_work() {
+pub fn watch_for_work(lab_zone: zone.Zone) {
   claim before Floor.set_has_work(has_work) {
     last records.has_work returned found and found == has_work
   }
 
   while not tasks.is_canceled() {
     records.changes().watch(watch => {
-      has_work = records.has_work() catch _ {
+      has_work = records.has_work(calendar.today(lab_zone)) catch _ {
         _ = tasks.sleep(retry_delay)
         return
       }

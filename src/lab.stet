@@ -35,12 +35,21 @@ pub data Loan { technician: Technician, instrument: InstrumentName? }
 // What one technician has.
 pub type Bench = idle | working(Instrument) | holding(StandardName)
 
+// Work is only done on a standard that's fit.
+pub type Fitness = fit | lapsed | suspended
+
+// The date of a hand-out or a report. It's none only in a log from before standards had dates. No
+// standard with a date counts as fit then.
+pub type Today = time.Date?
+
 // `instruments` has all that aren't finished or withdrawn, even those on a bench, so one that's put
 // back keeps its place. A standard is free unless it's in `loans`.
 pub type Lab {
   pub readonly standards: Set<StandardName> = Set(),
   pub readonly instruments: Map<InstrumentName, Instrument> = Map(),
   pub readonly loans: Map<StandardName, Loan> = Map(),
+  pub readonly fit_through: Map<StandardName, time.Date> = Map(),
+  pub readonly suspended: Set<StandardName> = Set(),
   arrivals: Int = 0,
 }
   claim every name, instrument in @instruments { instrument.name == name }
@@ -98,10 +107,15 @@ pub type Lab {
     every name, instrument in old @instruments { @instruments.get(name) == instrument }
   }
 
+  // **Only the desk changes a standard's date, or begins or ends its suspension.**
+  claim every method except [certify] { identical(@fit_through, old @fit_through) }
+  claim every method except [certify, suspend] { identical(@suspended, old @suspended) }
+
 pub Lab is Bytes
 
 pub fn Lab.new() -> Lab {
   claim result.standards.is_empty() and result.instruments.is_empty() and result.loans.is_empty()
+  claim result.fit_through.is_empty() and result.suspended.is_empty()
 
   Lab {}
 }
@@ -175,6 +189,60 @@ pub fn Lab.withdraw(edit self, name: InstrumentName) {
   @instruments.swap_remove(name)
 }
 
+// ## Fit and unfit standards
+
+// The rule as README.md gives it, which `fitness` is proved against.
+pub spec fn Lab.is_fit(self, standard: StandardName, today: Today) -> Bool {
+  not @suspended.has(standard) and match @fit_through.get(standard) {
+    some(last_day) => today is some(day) and day <= last_day
+    none => true
+  }
+}
+
+fn Lab.fitness(self, standard: StandardName, today: Today) -> Fitness {
+  claim (result is :fit) == @is_fit(standard, today)
+  claim (result is :suspended) == @suspended.has(standard)
+
+  if @suspended.has(standard) { return :suspended }
+  last_day = @fit_through.get(standard) else return :fit
+  day = today else return :lapsed
+  if last_day < day { :lapsed } else { :fit }
+}
+
+// Every other standard has the date and the suspension that it had `before`.
+pub spec fn Lab.keeps_other_certificates(self, before: Lab, standard: StandardName) -> Bool {
+  every other: StandardName {
+    other == standard
+      or (@fit_through.get(other) == before.fit_through.get(other)
+        and @suspended.has(other) == before.suspended.has(other))
+  }
+}
+
+// Makes a standard fit through `last_day`, which may be past, and ends any suspension.
+pub fn Lab.certify(edit self, standard: StandardName, last_day: time.Date) {
+  claim succeeds == (old @standards).has(standard)
+  claim if fails { identical(self, old self) }
+  claim if succeeds {
+    @fit_through.get(standard) == last_day and not @suspended.has(standard)
+  }
+
+  claim @keeps_other_certificates(old self, standard)
+
+  if not @standards.has(standard) { fail Refusal.no_standard }
+  @fit_through[standard] = last_day
+  @suspended.swap_remove(standard)
+}
+
+// Takes a standard out of service until it's certified.
+pub fn Lab.suspend(edit self, standard: StandardName) {
+  claim succeeds == (old @standards).has(standard)
+  claim if succeeds { @suspended.has(standard) } else { identical(self, old self) }
+  claim @keeps_other_certificates(old self, standard)
+
+  if not @standards.has(standard) { fail Refusal.no_standard }
+  @suspended.add(standard)
+}
+
 // ## The benches
 
 pub spec fn Lab.is_idle(self, technician: Technician) -> Bool {
@@ -219,53 +287,62 @@ pub fn Lab.bench(self, technician: Technician) -> Bench {
 }
 
 // This also rules out an instrument that's on a bench, since its standard is there with it.
-fn Lab.can_hand_out(self, instrument: Instrument) -> Bool { not @loans.has(instrument.standard) }
+fn Lab.can_hand_out(self, instrument: Instrument, today: Today) -> Bool {
+  not @loans.has(instrument.standard) and @fitness(instrument.standard, today) is :fit
+}
+
+spec fn Lab.is_free_and_fit(self, standard: StandardName, today: Today) -> Bool {
+  not @loans.has(standard) and @is_fit(standard, today)
+}
 
 // It can be done, and nothing that's ahead of it can.
-pub spec fn Lab.is_next(self, instrument: Instrument) -> Bool {
+pub spec fn Lab.is_next(self, instrument: Instrument, today: Today) -> Bool {
   @instruments.get(instrument.name) == instrument
-    and not @loans.has(instrument.standard)
+    and @is_free_and_fit(instrument.standard, today)
     and every _, other in @instruments {
-      if other.is_ahead_of(instrument) { @loans.has(other.standard) }
+      if other.is_ahead_of(instrument) { not @is_free_and_fit(other.standard, today) }
     }
 }
 
-pub fn Lab.has_work(self) -> Bool {
-  claim result == any _, instrument in @instruments { not @loans.has(instrument.standard) }
+pub fn Lab.has_work(self, today: Today) -> Bool {
+  claim result == any _, instrument in @instruments { @is_free_and_fit(instrument.standard, today) }
 
-  @instruments.any((_, instrument) => @can_hand_out(instrument))
+  @instruments.any((_, instrument) => @can_hand_out(instrument, today))
 }
 
-fn Lab.most_urgent(self) -> Instrument? {
-  claim (result is none) == every _, instrument in @instruments { @loans.has(instrument.standard) }
+fn Lab.most_urgent(self, today: Today) -> Instrument? {
+  claim (result is none)
+    == every _, instrument in @instruments { not @is_free_and_fit(instrument.standard, today) }
   claim if result is some(found) {
-    @instruments.get(found.name) == found and not @loans.has(found.standard)
+    @instruments.get(found.name) == found and @is_free_and_fit(found.standard, today)
   }
 
   claim if result is some(found) {
-    every _, other in @instruments { @loans.has(other.standard) or found.rank() <= other.rank() }
+    every _, other in @instruments {
+      not @is_free_and_fit(other.standard, today) or found.rank() <= other.rank()
+    }
   }
 
   var best: Instrument? = none
   for _, instrument in @instruments {
     if best is some(rival) and rival.rank() <= instrument.rank() { continue }
-    if @can_hand_out(instrument) { best = instrument }
+    if @can_hand_out(instrument, today) { best = instrument }
   }
 
   best
 }
 
-// Gives a technician the most urgent instrument whose standard is free, and reserves that standard.
-// Returns none if there's no such instrument.
-pub fn Lab.hand_out(edit self, technician: Technician) -> Instrument? {
+// Gives a technician the most urgent instrument whose standard is free and fit, and reserves that
+// standard. Returns none if there's no such instrument.
+pub fn Lab.hand_out(edit self, technician: Technician, today: Today) -> Instrument? {
   claim succeeds == (old self).is_idle(technician)
   claim @keeps_other_benches(old self, technician)
   claim if fails { identical(self, old self) }
 
-  // **An idle technician gets nothing only if every instrument's standard is out.**
+  // **An idle technician gets nothing only if every instrument's standard is out or unfit.**
   claim if succeeds and result is none {
     identical(self, old self)
-      and every _, instrument in @instruments { @loans.has(instrument.standard) }
+      and every _, instrument in @instruments { not @is_free_and_fit(instrument.standard, today) }
   }
 
   // **What's handed out had a free standard, which is now reserved, and was on nobody's bench.**
@@ -277,13 +354,23 @@ pub fn Lab.hand_out(edit self, technician: Technician) -> Instrument? {
   }
 
   // **Anything with an earlier deadline, or with the same one and added earlier, was passed over
-  // only because its standard was out.**
-  claim if succeeds and result is some(given) { (old self).is_next(given) }
+  // only because its standard was out or unfit.**
+  claim if succeeds and result is some(given) { (old self).is_next(given, today) }
 
   if @bench(technician) is not :idle { fail Refusal.busy }
-  instrument = try @most_urgent()
+  instrument = try @most_urgent(today)
   @loans[instrument.standard] = Loan { technician, instrument: instrument.name }
   instrument
+}
+
+// The standard of an instrument that's on this technician's bench.
+fn Lab.standard_in_use(self, technician: Technician, name: InstrumentName) -> StandardName {
+  instrument = @instruments.get(name) else fail Refusal.not_yours
+  if @loans.get(instrument.standard) != Loan { technician, instrument: name } {
+    fail Refusal.not_yours
+  }
+
+  instrument.standard
 }
 
 // Takes an unfinished instrument off its bench, and back into the queue. The standard stays out.
@@ -292,23 +379,32 @@ pub fn Lab.put_back(edit self, technician: Technician, name: InstrumentName) {
   claim if succeeds { not @has_on_bench(technician, name) } else { identical(self, old self) }
   claim @keeps_other_benches(old self, technician)
 
-  instrument = @instruments.get(name) else fail Refusal.not_yours
-  if @loans.get(instrument.standard) != Loan { technician, instrument: name } {
-    fail Refusal.not_yours
-  }
+  standard = @standard_in_use(technician, name)
+  @loans[standard] = Loan { technician, instrument: none }
+}
 
-  @loans[instrument.standard] = Loan { technician, instrument: none }
+pub spec fn Lab.accepts_done(
+  self,
+  technician: Technician,
+  name: InstrumentName,
+  today: Today,
+) -> Bool {
+  @has_on_bench(technician, name)
+    and @instruments.get(name) is some(instrument)
+    and @is_fit(instrument.standard, today)
 }
 
 // Takes a finished instrument off its bench, and off the records. The standard stays out.
-pub fn Lab.finish(edit self, technician: Technician, name: InstrumentName) {
-  claim succeeds == (old self).has_on_bench(technician, name)
+pub fn Lab.finish(edit self, technician: Technician, name: InstrumentName, today: Today) {
+  claim succeeds == (old self).accepts_done(technician, name, today)
   claim if succeeds { not @instruments.has(name) } else { identical(self, old self) }
   claim @keeps_other_benches(old self, technician)
   claim every other: InstrumentName {
     other == name or @instruments.get(other) == (old @instruments).get(other)
   }
 
+  standard = @standard_in_use(technician, name)
+  if @fitness(standard, today) is not :fit { fail Refusal.unfit }
   @put_back(technician, name)
   @instruments.swap_remove(name)
 }

@@ -1,5 +1,5 @@
 import random
-import ./model { Item, Model, Person, Reference, Step }
+import ./model { Item, Model, Offset, Person, Reference, Step }
 
 fn date(text: Str) -> time.Date { time.Date.parse(text) else panic("not a date") }
 
@@ -33,14 +33,14 @@ test "an instrument is passed over until its standard is returned, even once the
   lab.add_instrument("probe", "volt", date("2027-01-02"))
   lab.add_instrument("scale", "mass", date("2027-01-03"))
 
-  expect lab.hand_out("ann")?.name == "meter"
-  expect lab.hand_out("bob")?.name == "scale"
-  lab.finish("ann", "meter")
-  expect lab.hand_out("cy") is none
-  expect lab.hand_out("ann") fails :busy
+  expect lab.hand_out("ann", date("2027-01-07"))?.name == "meter"
+  expect lab.hand_out("bob", date("2027-01-07"))?.name == "scale"
+  lab.finish("ann", "meter", date("2027-01-07"))
+  expect lab.hand_out("cy", date("2027-01-07")) is none
+  expect lab.hand_out("ann", date("2027-01-07")) fails :busy
 
   lab.return_standard("ann", "volt")
-  expect lab.hand_out("cy")?.name == "probe"
+  expect lab.hand_out("cy", date("2027-01-07"))?.name == "probe"
 }
 
 test "withdrawing keeps the order of ties, and a name that's added again goes behind them" {
@@ -53,21 +53,40 @@ test "withdrawing keeps the order of ties, and a name that's added again goes be
   lab.withdraw("a")
   lab.add_instrument("a", "volt", date("2027-02-01"))
   expect lab.queue(0).rows.map(row => Text(row.name)) == ["b", "c", "d", "a"]
-  expect lab.hand_out("ann")?.name == "b"
+  expect lab.hand_out("ann", date("2027-01-07"))?.name == "b"
+}
+
+test "a standard is fit through its date, and a suspension outlasts any date" {
+  var lab = Lab.new()
+  lab.add_standard("volt")
+  expect lab.fitness("volt", date("9999-12-31")) is :fit
+
+  lab.certify("volt", date("2027-01-07"))
+  expect lab.fitness("volt", date("2027-01-07")) is :fit
+  expect lab.fitness("volt", date("2027-01-08")) is :lapsed
+
+  lab.suspend("volt")
+  expect lab.fitness("volt", date(each("2027-01-07", "2027-01-08"))) is :suspended
+  lab.certify("volt", date("2026-01-07"))
+  expect lab.fitness("volt", date("2027-01-07")) is :lapsed
 }
 
 // ## Against the model
 
-fn Lab.run(edit self, step: Step) {
+fn day(offset: Int) -> time.Date {
+  date("2027-01-01").plus_days(offset) else panic("the offset is small")
+}
+
+fn Lab.run(edit self, step: Step, today: time.Date) {
   match step {
     :add_standard(reference) => @add_standard(StandardName(reference.name))
-    :add_instrument(item, needs, days_left) => {
-      deadline = date("2027-01-01").plus_days(days_left) else panic("the offset is small")
-      @add_instrument(InstrumentName(item.name), StandardName(needs.name), deadline)
-    }
+    :add_instrument(item, needs, deadline) =>
+      @add_instrument(InstrumentName(item.name), StandardName(needs.name), day(deadline))
+    :certify(reference, last_day) => @certify(StandardName(reference.name), day(last_day))
+    :suspend(reference) => @suspend(StandardName(reference.name))
     :withdraw(item) => @withdraw(InstrumentName(item.name))
-    :hand_out(person) => _ = @hand_out(Technician(person.name))
-    :finish(person, item) => @finish(Technician(person.name), InstrumentName(item.name))
+    :hand_out(person) => _ = @hand_out(Technician(person.name), today)
+    :finish(person, item) => @finish(Technician(person.name), InstrumentName(item.name), today)
     :put_back(person, item) => @put_back(Technician(person.name), InstrumentName(item.name))
     :return_standard(person, reference) =>
       @return_standard(Technician(person.name), StandardName(reference.name))
@@ -88,8 +107,9 @@ fn refusal_of(action: fn() fails Refusal) -> Refusal? {
 }
 
 fn take_step(edit lab: Lab, edit model: Model, step: Step) {
-  expect refusal_of(() => lab.run(step)) == refusal_of(() => model.run(step))
-  expect lab.has_work() == (model.next() is not none)
+  today = day(model.today)
+  expect refusal_of(() => lab.run(step, today)) == refusal_of(() => model.run(step))
+  expect lab.has_work(today) == (model.next() is not none)
   expect lab.queue(0).rows.map(row => Text(row.name))
     == model.queue().map(entry => Text(entry.item.name))
   for person in Person.all {
@@ -97,25 +117,34 @@ fn take_step(edit lab: Lab, edit model: Model, step: Step) {
   }
 }
 
-test "the lab agrees with the model, from empty" (steps: List<Step>) {
+test "the lab agrees with the model, from empty" (steps: List<(Offset, Step)>) {
   var lab = Lab.new(), model = Model {}
-  for step in steps { take_step(edit lab, edit model, step) }
+  for (today, step) in steps {
+    model.today = today
+    take_step(edit lab, edit model, step)
+  }
 }
 
 // Most random steps are refused, so this takes many, to get instruments through their whole cycle.
-test "the lab agrees with the model over a long day" (seed: u32) {
+test "the lab agrees with the model over a long run, as the date moves either way" (seed: u32) {
   var lab = Lab.new(), model = Model {}, rng = random.new(seed)
-  for _ in 0..300 {
+  for _ in 0..400 {
+    if rng.below(20) == 0 { model.today = rng.below(5) - 2 }
     person = Person.all[rng.below(3)]
     reference = Reference.all[rng.below(3)]
     item = Item.all[rng.below(5)]
-    step: Step = match rng.below(7) {
+    step: Step = match rng.below(8) {
       0 => :add_standard(reference)
       1 => :add_instrument(item, reference, rng.below(5) - 2)
       2 => :hand_out(person)
       3 => :finish(person, item)
       4 => :put_back(person, item)
       5 => :withdraw(item)
+      6 => if rng.below(4) == 0 {
+        :suspend(reference)
+      } else {
+        :certify(reference, rng.below(4) - 1)
+      }
       else => :return_standard(person, reference)
     }
 

@@ -46,7 +46,7 @@ fn serve(address: net.Address, lab_zone: zone.Zone) {
     port => Console.line("listening on {address.line_with_port(port)}"),
     connection => talk.handle_connection(edit connection, lab_zone),
     talk.send_goodbye,
-    background: floor.watch_for_work,
+    background: () => floor.watch_for_work(lab_zone),
   )
   if not has_listened { tasks.quit(1) }
 }

@@ -1,25 +1,31 @@
-// A plain model of the lab, written from SPEC.md and NOTES.md.
+// A plain model of the lab, written from SPEC.md, README.md and NOTES.md.
 import ./refusal { Refusal }
 
 // With so few names and days, random steps often collide and tie.
 pub type Person = ann | bob | cy
 pub type Reference = volt | mass | heat
 pub type Item = meter | probe | scale | gauge | oven
-pub type Offset = Int where -2 <= it <= 2
+pub type Offset = Int where -2 <= it <= 2  // A date, as the days since the model's first today.
 
 pub type Step =
   | add_standard(Reference)
   | add_instrument(Item, Reference, Offset)
   | withdraw(Item)
+  | certify(Reference, Offset)
+  | suspend(Reference)
   | hand_out(Person)
   | finish(Person, Item)
   | put_back(Person, Item)
   | return_standard(Person, Reference)
 
-pub data Entry { item: Item, needs: Reference, days_left: Offset, holder: Person? = none }
+pub data Entry { item: Item, needs: Reference, deadline: Offset, holder: Person? = none }
 
-// `entries` are in the order that they were added.
+pub data Certificate { reference: Reference, last_day: Offset? = none, is_suspended: Bool = false }
+
+// `entries` and `certificates` are in the order that they were added.
 pub data Model {
+  today: Offset = 0,
+  certificates: List<Certificate> = [],
   shelf: List<Reference> = [],
   out: List<(Reference, Person)> = [],
   entries: List<Entry> = [],
@@ -30,10 +36,25 @@ fn Model.knows(self, reference: Reference) -> Bool {
 }
 
 pub fn Model.queue(self) -> List<Entry> {
-  @entries.filter(entry => entry.holder is none).sorted_by(entry => entry.days_left)
+  @entries.filter(entry => entry.holder is none).sorted_by(entry => entry.deadline)
 }
 
-pub fn Model.next(self) -> Entry? { @queue().filter(entry => @shelf.has(entry.needs)).first() }
+fn Model.position_of(self, reference: Reference) -> Int {
+  @certificates.find_where(held => held.reference == reference) else fail Refusal.no_standard
+}
+
+fn Model.state(self, held: Certificate) -> Text {
+  if held.is_suspended { return "suspended" }
+  if held.last_day is some(last_day) and @today >= last_day + 1 { "lapsed" } else { "fit" }
+}
+
+fn Model.is_fit(self, reference: Reference) -> Bool {
+  @certificates.any(held => held.reference == reference and @state(held) == "fit")
+}
+
+pub fn Model.next(self) -> Entry? {
+  @queue().filter(entry => @shelf.has(entry.needs) and @is_fit(entry.needs)).first()
+}
 
 fn Model.position_on_bench(self, person: Person, item: Item) -> Int {
   @entries.find_where(entry => entry.item == item and entry.holder == person)
@@ -45,17 +66,23 @@ pub fn Model.run(edit self, step: Step) {
     :add_standard(reference) => {
       if @knows(reference) { fail Refusal.exists }
       @shelf.push(reference)
+      @certificates.push(Certificate { reference })
     }
-    :add_instrument(item, needs, days_left) => {
+    :add_instrument(item, needs, deadline) => {
       if @entries.any(entry => entry.item == item) { fail Refusal.exists }
       if not @knows(needs) { fail Refusal.no_standard }
-      @entries.push(Entry { item, needs, days_left })
+      @entries.push(Entry { item, needs, deadline })
     }
     :withdraw(item) => {
       at = @entries.find_where(entry => entry.item == item) else fail Refusal.no_instrument
       if @entries[at].holder is not none { fail Refusal.on_bench }
       _ = @entries.remove(at)
     }
+    :certify(reference, last_day) => @certificates[@position_of(reference)] = Certificate {
+      reference,
+      last_day,
+    }
+    :suspend(reference) => @certificates[@position_of(reference)].is_suspended = true
     :hand_out(person) => {
       if @out.any(pair => pair.1 == person) { fail Refusal.busy }
       next = @next() else return
@@ -65,7 +92,11 @@ pub fn Model.run(edit self, step: Step) {
         if entry.item == next.item { entry.holder = person }
       }
     }
-    :finish(person, item) => _ = @entries.remove(@position_on_bench(person, item))
+    :finish(person, item) => {
+      at = @position_on_bench(person, item)
+      if not @is_fit(@entries[at].needs) { fail Refusal.unfit }
+      _ = @entries.remove(at)
+    }
     :put_back(person, item) => @entries[@position_on_bench(person, item)].holder = none
     :return_standard(person, reference) => {
       at = @out.find((reference, person)) else fail Refusal.not_yours

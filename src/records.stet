@@ -4,7 +4,7 @@ import error
 import tasks
 import time
 import server/state_machine
-import ./lab { Bench, Instrument, Lab, Loan, Page, Whereabouts }
+import ./lab { Bench, Instrument, Lab, Loan, Page, Today, Whereabouts }
 import ./names { InstrumentName, StandardName, Technician }
 import ./refusal { Refusal }
 
@@ -20,7 +20,22 @@ pub type Command =
 
 pub Command is Bytes
 
-pub type Query = queue(skip: Size) | standards(skip: Size) | bench(Technician) | has_work
+// What the log holds. A technician's command has its date, so that a replay gives the same result.
+pub data Entry { command: Command, today: Today }
+
+pub Entry is Bytes {
+  is_saved = true
+  version = 2
+
+  // Before standards had dates, the log held just the commands.
+  fn upgrade(take old: Command) -> Entry { Entry { command: old, today: none } }
+}
+
+pub type Query =
+  | queue(skip: Size)
+  | standards(skip: Size)
+  | bench(Technician)
+  | has_work(today: time.Date)
 
 pub type Finding =
   | queue(Page<Instrument>)
@@ -29,16 +44,24 @@ pub type Finding =
   | has_work(Bool)
 
 // A technician's command is answered with their bench as it then is, and the desk's with none.
-pub shared port Records = state_machine.Machine<Lab, Command, Query, Bench?, Refusal, Finding>
+pub shared port Records = state_machine.Machine<Lab, Entry, Query, Bench?, Refusal, Finding>
 
 // Loads the lab from `folder`, and takes commands for as long as `serve` runs.
 pub fn run(folder: Path, serve: concurrent fn() fails error.Error) {
-  config = state_machine.Config<Command> { may_grow }
-  state_machine.run(Records, folder, Lab.new, config, apply, find, serve)
+  config = state_machine.Config<Entry> { may_grow }
+  state_machine.run(
+    Records,
+    folder,
+    Lab.new,
+    config,
+    (edit state, entry) => apply(edit state, entry.command, entry.today),
+    find,
+    serve,
+  )
 }
 
 // When memory is short, only additions are refused, so that the queue can still be cleared.
-fn may_grow(command: Command) -> Bool { command is :add_standard(_) | :add_instrument(_, _, _) }
+fn may_grow(entry: Entry) -> Bool { entry.command is :add_standard(_) | :add_instrument(_, _, _) }
 
 // Is woken after each command.
 pub fn changes() -> tasks.Notify { state_machine.on_change() }
@@ -53,20 +76,20 @@ spec fn Command.sender(self) -> Technician? {
   }
 }
 
-spec fn Command.is_allowed(self, state: Lab) -> Bool {
+spec fn Command.is_allowed(self, state: Lab, today: Today) -> Bool {
   match self {
     :add_standard(name) => state.accepts_standard(name)
     :add_instrument(name, standard, _) => state.accepts_instrument(name, standard)
     :withdraw(name) => state.accepts_withdrawal(name)
     :hand_out(technician) => state.is_idle(technician)
-    :report(technician, :finished(name)) | :report(technician, :put_back(name)) =>
-      state.has_on_bench(technician, name)
+    :report(technician, :finished(name)) => state.accepts_done(technician, name, today)
+    :report(technician, :put_back(name)) => state.has_on_bench(technician, name)
     :report(technician, :returned(standard)) => state.loans.get(standard)
       == Loan { technician, instrument: none }
   }
 }
 
-spec fn Command.was_carried_out(self, before: Lab, after: Lab) -> Bool {
+spec fn Command.was_carried_out(self, before: Lab, after: Lab, today: Today) -> Bool {
   match self {
     :add_standard(name) => after.standards.has(name)
     :add_instrument(name, standard, deadline) => after.instruments.get(name) is some(added)
@@ -77,8 +100,8 @@ spec fn Command.was_carried_out(self, before: Lab, after: Lab) -> Bool {
       }
     :withdraw(name) => not after.instruments.has(name)
     :hand_out(technician) => match after.bench(technician) {
-      :working(given) => before.is_next(given)
-      :idle => not before.has_work()
+      :working(given) => before.is_next(given, today)
+      :idle => not before.has_work(today)
       :holding(_) => false
     }
     :report(technician, :finished(name)) =>
@@ -90,11 +113,11 @@ spec fn Command.was_carried_out(self, before: Lab, after: Lab) -> Bool {
   }
 }
 
-fn apply(edit state: Lab, command: Command) -> Bench? {
+fn apply(edit state: Lab, command: Command, today: Today) -> Bench? {
   // **A command is carried out if it's allowed, and otherwise changes nothing.**
-  claim succeeds == command.is_allowed(old state)
+  claim succeeds == command.is_allowed(old state, today)
   claim if succeeds {
-    command.was_carried_out(old state, state)
+    command.was_carried_out(old state, state, today)
   } else {
     identical(state, old state)
   }
@@ -138,12 +161,12 @@ fn apply(edit state: Lab, command: Command) -> Bench? {
       none
     }
     :hand_out(technician) => {
-      _ = state.hand_out(technician)
+      _ = state.hand_out(technician, today)
       state.bench(technician)
     }
     :report(technician, news) => {
       match news {
-        :finished(instrument) => state.finish(technician, instrument)
+        :finished(instrument) => state.finish(technician, instrument, today)
         :put_back(instrument) => state.put_back(technician, instrument)
         :returned(standard) => state.return_standard(technician, standard)
       }
@@ -154,39 +177,39 @@ fn apply(edit state: Lab, command: Command) -> Bench? {
 }
 
 // Returns once the command is on disk.
-fn execute(command: Command) -> Bench? {
-  claim before state_machine.execute<Lab, Command>(_, sent) { sent == command }
+fn execute(command: Command, today: Today = none) -> Bench? {
+  claim before state_machine.execute<Lab, Entry>(_, sent) { sent == Entry { command, today } }
   claim state_machine.execute.calls.size == 1
   claim if succeeds {
-    state_machine.execute<Lab, Command, Query, Bench?> returned result
+    state_machine.execute<Lab, Entry, Query, Bench?> returned result
   }
 
-  state_machine.execute(Records, command)
+  state_machine.execute(Records, Entry { command, today })
 }
 
 pub fn add_standard(name: StandardName) {
-  claim before execute(command) { command == :add_standard(name) }
+  claim before execute(command, _) { command == :add_standard(name) }
   claim if succeeds { execute returned _ }
 
   _ = execute(:add_standard(name))
 }
 
 pub fn add_instrument(name: InstrumentName, standard: StandardName, deadline: time.Date) {
-  claim before execute(command) { command == :add_instrument(name, standard, deadline) }
+  claim before execute(command, _) { command == :add_instrument(name, standard, deadline) }
   claim if succeeds { execute returned _ }
 
   _ = execute(:add_instrument(name, standard, deadline))
 }
 
 pub fn withdraw(name: InstrumentName) {
-  claim before execute(command) { command == :withdraw(name) }
+  claim before execute(command, _) { command == :withdraw(name) }
   claim if succeeds { execute returned _ }
 
   _ = execute(:withdraw(name))
 }
 
-pub fn hand_out(technician: Technician) -> Instrument? {
-  claim before execute(command) { command == :hand_out(technician) }
+pub fn hand_out(technician: Technician, today: time.Date) -> Instrument? {
+  claim before execute(command, day) { command == :hand_out(technician) and day == today }
   claim if succeeds {
     last execute returned answer and match answer {
       some(:working(saved)) => result == saved
@@ -194,36 +217,36 @@ pub fn hand_out(technician: Technician) -> Instrument? {
     }
   }
 
-  answer = execute(:hand_out(technician))
+  answer = execute(:hand_out(technician), today)
   if answer is some(:working(instrument)) { instrument } else { none }
 }
 
-pub fn report(technician: Technician, news: Report) -> Bench {
-  claim before execute(command) { command == :report(technician, news) }
+pub fn report(technician: Technician, news: Report, today: time.Date) -> Bench {
+  claim before execute(command, day) { command == :report(technician, news) and day == today }
   claim if succeeds { last execute returned answer and answer == result }
 
-  execute(:report(technician, news)) else panic("a report has an answer")
+  execute(:report(technician, news), today) else panic("a report has an answer")
 }
 
 // ## Queries
 
 fn find(state: Lab, query: Query) -> Finding {
   claim if query is :bench(technician) { result == :bench(state.bench(technician)) }
-  claim if query is :has_work { result == :has_work(state.has_work()) }
+  claim if query is :has_work(today) { result == :has_work(state.has_work(today)) }
 
   match query {
     :queue(skip) => :queue(state.queue(skip))
     :standards(skip) => :standards(state.whereabouts(skip))
     :bench(technician) => :bench(state.bench(technician))
-    :has_work => :has_work(state.has_work())
+    :has_work(today) => :has_work(state.has_work(today))
   }
 }
 
 // Returns once all that the query saw is on disk.
 fn look_up(query: Query) -> Finding {
-  claim before state_machine.look_up<Lab, Command, Query>(_, sent) { sent == query }
+  claim before state_machine.look_up<Lab, Entry, Query>(_, sent) { sent == query }
   claim if succeeds {
-    state_machine.look_up<Lab, Command, Query, Bench?, Refusal, Finding> returned result
+    state_machine.look_up<Lab, Entry, Query, Bench?, Refusal, Finding> returned result
   }
 
   state_machine.look_up(Records, query)
@@ -248,9 +271,9 @@ pub fn bench(technician: Technician) -> Bench {
   found
 }
 
-pub fn has_work() -> Bool {
-  claim if succeeds { look_up(:has_work) returned :has_work(result) }
+pub fn has_work(today: time.Date) -> Bool {
+  claim if succeeds { look_up(:has_work(today)) returned :has_work(result) }
 
-  :has_work(found) = look_up(:has_work) else panic(wrong_finding)
+  :has_work(found) = look_up(:has_work(today)) else panic(wrong_finding)
   found
 }

@@ -26,11 +26,12 @@ test "an old snapshot opens, and an old log leads to the same lab" {
   saved = bytes.try_decode<Lab>(unhex(old_snapshot)) else panic("the snapshot doesn't open")
   expect saved.standards.keys() == ["volt", "ohm"] and saved.instruments.keys() == ["b"]
   expect saved.bench("ann") is :working(instrument) and instrument.name == "b"
+  expect saved.fit_through.is_empty() and saved.suspended.is_empty()
 
   var replayed = Lab.new()
   for hex in old_log {
-    command = bytes.try_decode<Command>(unhex(hex)) else panic("a command doesn't open")
-    _ = apply(edit replayed, command)
+    entry = bytes.try_decode<Entry>(unhex(hex)) else panic("a command doesn't open")
+    _ = apply(edit replayed, entry.command, entry.today)
   }
 
   expect bytes.encode(replayed) == bytes.encode(saved)

@@ -15,3 +15,4 @@ pub type Refusal =
   | unfinished     // The standard's instrument is still on the bench.
   | no_instrument  // The lab has no unfinished instrument by that name.
   | on_bench       // The instrument is on a bench, and its technician has to put it back first.
+  | unfit          // The instrument's standard is lapsed or suspended, so the work doesn't count.

@@ -106,13 +106,16 @@ fn respond(
     or (old session is none
       and session is some(begun)
       and request == :hello(begun.badge.technician))
-  claim before records.hand_out(technician) {
+  claim before records.hand_out(technician, _) {
     request is :next and (old session)?.badge.technician == technician
   }
 
-  claim before records.report(technician, news) {
+  claim before records.report(technician, news, _) {
     request == :report(news) and (old session)?.badge.technician == technician
   }
+
+  // **A report goes by a date that was read during this request.**
+  claim before records.report(_, _, today) { last calendar.today(lab_zone) returned today }
 
   claim before records.add_standard(name) { request == :add_standard(name) }
   claim before records.add_instrument(name, standard, deadline) {
@@ -147,7 +150,7 @@ fn respond(
   }
 
   // **Whatever the request, an instrument only goes to the technician who is first in line.**
-  claim before records.execute(command) {
+  claim before records.execute(command, _) {
     if command is :hand_out(technician) { last Floor.is_first(technician) returned true }
   }
 
@@ -192,12 +195,12 @@ fn respond(
     :next => {
       edit current = session else fail Refusal.no_hello
       if current.bench is not :idle { fail Refusal.busy }
-      current.bench = :working(floor.wait_for_instrument(edit connection, current.badge))
+      current.bench = :working(floor.wait_for_instrument(edit connection, current.badge, lab_zone))
       replies.bench(current.bench, calendar.today(lab_zone))
     }
     :report(news) => {
       edit current = session else fail Refusal.no_hello
-      current.bench = records.report(current.badge.technician, news)
+      current.bench = records.report(current.badge.technician, news, calendar.today(lab_zone))
       replies.bench(current.bench, calendar.today(lab_zone))
     }
   }

@@ -15,16 +15,16 @@ fn exchange(connection: Str, sent: Str) -> Text {
   write_bytes(connection, sent, 200ms).bytes().utf8_lossy().trim_end()
 }
 
-// Today is 2027-01-07.
-fn deadline(days_left: Int) -> Text { "2027-01-0{7 + days_left}" }
+// The first day is 2027-01-07.
+fn date(offset: Int) -> Text { "2027-01-0{7 + offset}" }
 
-fn describe(entry: Entry) -> Text {
-  "{entry.item.name} {entry.needs.name} {deadline(entry.days_left)} {entry.days_left}"
+fn Day.describe(self, entry: Entry) -> Text {
+  "{entry.item.name} {entry.needs.name} {date(entry.deadline)} {entry.deadline - @lab.today}"
 }
 
 fn Day.bench(self, person: Person) -> Text {
   if @lab.entries.first_where(entry => entry.holder == person) is some(entry) {
-    return "OK working {describe(entry)}"
+    return "OK working {@describe(entry)}"
   }
 
   loan = @lab.out.first_where(pair => pair.1 == person) else return "OK idle"
@@ -35,9 +35,11 @@ fn Day.bench(self, person: Person) -> Text {
 fn request_for(step: Step) -> (Person?, Text) {
   match step {
     :add_standard(reference) => (none, "STANDARD {reference.name}")
-    :add_instrument(item, needs, days_left) =>
-      (none, "INSTRUMENT {item.name} {needs.name} {deadline(days_left)}")
+    :add_instrument(item, needs, deadline) =>
+      (none, "INSTRUMENT {item.name} {needs.name} {date(deadline)}")
     :withdraw(item) => (none, "WITHDRAW {item.name}")
+    :certify(reference, last_day) => (none, "CERTIFY {reference.name} {date(last_day)}")
+    :suspend(reference) => (none, "SUSPEND {reference.name}")
     :hand_out(person) => (person, "NEXT")
     :finish(person, item) => (person, "DONE {item.name}")
     :put_back(person, item) => (person, "PUTBACK {item.name}")
@@ -86,7 +88,7 @@ fn Day.reconnect(edit self, person: Person) {
 }
 
 fn Day.check_listings(self) {
-  queue = @lab.queue().map(describe)
+  queue = @lab.queue().map(entry => @describe(entry))
   expect exchange("desk", "QUEUE\n").lines().map(row => Text(row))
     == ["OK {queue.size} of {queue.size}"] + queue
   expect exchange("desk", "WAITING\n") == "OK {@line.size}"
