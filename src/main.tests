@@ -220,6 +220,9 @@ test "a name stays signed in after any request, whether it's accepted or refused
       ("INSTRUMENT probe volt 2027-01-07", "OK"),
       ("WITHDRAW probe", "OK"),
       ("WITHDRAW probe", "ERR no_instrument"),
+      ("SUSPEND volt", "OK"),
+      ("SUSPEND mass", "ERR no_standard"),
+      ("CERTIFY volt 2027-01-07", "OK"),
       ("QUEUE 1", "OK 0 of 1"),
       ("QUEUE x", "ERR bad_number"),
       ("STANDARDS 1", "OK 0 of 1"),
@@ -594,6 +597,120 @@ test "on a slow disk, the earlier of a withdrawal and a hand-out succeeds" {
   })
 }
 
+// ## Fit and unfit standards
+
+// A lab with two standards, where Ann, Bob and Cy have signed in.
+fn with_lab(scenario: fn()) {
+  with_server(() => {
+    stock(["STANDARD volt", "STANDARD ohm"])
+    sign_in(["ann", "bob", "cy"])
+    scenario()
+  })
+}
+
+// Moves on to 2027-01-08. The desk hangs up first, since its connection would time out.
+fn pass_midnight() {
+  close("desk")
+  set_clock("2027-01-07T23:59:58Z")
+  wait(2s)
+}
+
+test "a lapsed standard's work is passed over, and goes to the first in line once it's certified" {
+  with_lab(() => {
+    stock(["INSTRUMENT meter volt 2027-01-02", "INSTRUMENT box ohm 2027-01-20"])
+    stock(["CERTIFY volt 2027-01-06"])
+    expect send("ann", "NEXT") == "OK working box ohm 2027-01-20 13"
+    for name in ["bob", "cy"] { expect send(name, "NEXT") == "" }
+    expect send("desk", "QUEUE") == "OK 1 of 1\nmeter volt 2027-01-02 -5"
+
+    stock(["CERTIFY volt 2027-01-07"])
+    expect receive("bob") == "OK working meter volt 2027-01-02 -5"
+    expect send("desk", "WAITING") == "OK 1"
+  })
+}
+
+test "a standard that lapses at midnight stops DONE, and a wait from the day before" {
+  with_lab(() => {
+    stock(["CERTIFY volt 2027-01-07", "INSTRUMENT meter volt 2027-01-10"])
+    expect send("ann", "NEXT") == "OK working meter volt 2027-01-10 3"
+    expect send("bob", "NEXT") == ""
+    pass_midnight()
+    expect send("ann", "DONE meter") == "ERR unfit"
+    expect send("ann", "PUTBACK meter") == "OK holding volt"
+    expect send("ann", "RETURN volt") == "OK idle"
+    expect receive("bob") == ""
+
+    stock(["CERTIFY volt 2028-01-07"])
+    expect receive("bob") == "OK working meter volt 2027-01-10 2"
+  })
+}
+
+test "a standard lapses at midnight in the lab's time zone, with no request to prompt it" {
+  with_server(() => {
+    stock(["STANDARD volt", "CERTIFY volt 2027-01-07", "INSTRUMENT meter volt 2027-01-10"])
+    power_loss()
+    start(["TZ=JST-9"])
+    set_clock("2027-01-07T14:59:00Z")
+    sign_in(["ann"])
+    wait(1m)
+    expect send("ann", "NEXT") == ""
+  })
+}
+
+test "a turn that a full disk holds up until after midnight goes by the new date" {
+  with_lab(() => {
+    stock(["CERTIFY volt 2027-01-07", "INSTRUMENT meter volt 2027-01-10"])
+    set_disk_fault(:full)
+    expect send("ann", "NEXT") == ""
+    pass_midnight()
+    set_disk_fault(:ok)
+    wait(10s)
+    expect receive("ann") == ""
+    expect send("desk", "WAITING") == "OK 1"
+  })
+}
+
+test "a restart on a later day keeps what was handed out and done while the standard was fit" {
+  with_lab(() => {
+    stock(["CERTIFY volt 2027-01-07", "INSTRUMENT meter volt 2027-01-10"])
+    expect send("ann", "NEXT\nDONE meter").ends_with("OK holding volt")
+    pass_midnight()
+    kill()
+    start([])
+    expect send("later", "HELLO ann\nQUEUE") == "OK holding volt\nOK 0 of 0"
+  })
+}
+
+test "when a suspension and a DONE come at once, the work is either refused or off the records" {
+  with_bob_waiting(() => {
+    (to_ann, to_desk) = simulate(
+      only: [],
+      () => tasks.all(() => send("ann", "DONE meter"), () => send("desk", "SUSPEND volt")),
+    )
+    expect to_desk == "OK"
+    place = send("desk", "STANDARDS").trim_prefix("OK 1 of 1\nvolt ")
+    expect (to_ann == "ERR unfit" and place == "out ann meter")
+      or (to_ann == "OK holding volt" and place == "out ann")
+  })
+}
+
+// While the suspension is being saved, it still looks as if there's work.
+test "a technician who misses out to a suspension keeps their place" {
+  with_lab(() => {
+    stock(["INSTRUMENT meter volt 2027-01-10"])
+    set_disk_fault(:slow(1s))
+    post("desk", "SUSPEND volt")
+    for name in ["bob", "ann"] { post(name, "NEXT") }
+    wait(10s)
+    set_disk_fault(:ok)
+    expect receive("desk") == "OK"
+    for name in ["bob", "ann"] { expect receive(name) == "" }
+
+    stock(["CERTIFY volt 2027-01-07"])
+    expect receive("bob") == "OK working meter volt 2027-01-10 3"
+  })
+}
+
 // ## Failures
 //
 // `simulate` runs a test many times, each with a different fault inside it: a crash, a power loss,
@@ -660,6 +777,21 @@ test "whatever fails, nobody is given an instrument whose withdrawal was confirm
     job = send("ann", "NEXT")
     expect job == "OK working meter volt 2027-01-10 3"
       or (job == "OK working lost volt 2027-01-02 -5" and reply != "OK")
+  })
+}
+
+test "whatever fails, nobody is given work on a standard that was confirmed as unfit" {
+  with_server(() => {
+    stock(["STANDARD volt", "INSTRUMENT meter volt 2027-01-10"])
+    request: Text = each("SUSPEND volt", "CERTIFY volt 2027-01-06")
+    reply = simulate(() => send("desk", request))
+    settle(["desk"])
+    power_loss()
+    start([])
+
+    sign_in(["ann"])
+    job = send("ann", "NEXT")
+    expect job == "" or (job == "OK working meter volt 2027-01-10 3" and reply != "OK")
   })
 }
 

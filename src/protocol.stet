@@ -8,6 +8,8 @@ pub type Request =
   | add_standard(StandardName)
   | add_instrument(name: InstrumentName, standard: StandardName, deadline: time.Date)
   | withdraw(InstrumentName)
+  | certify(StandardName, last_day: time.Date)
+  | suspend(StandardName)
   | list_queue(skip: Size)
   | list_standards(skip: Size)
   | count_waiting
@@ -21,6 +23,8 @@ pub fn parse(line: [u8]) -> Request {
     ["INSTRUMENT", name, standard, deadline] =>
       :add_instrument(parse_instrument(name), parse_standard(standard), parse_date(deadline))
     ["WITHDRAW", name] => :withdraw(parse_instrument(name))
+    ["CERTIFY", name, last_day] => :certify(parse_standard(name), parse_date(last_day))
+    ["SUSPEND", name] => :suspend(parse_standard(name))
     ["QUEUE"] => :list_queue(0)
     ["QUEUE", skip] => :list_queue(parse_skip(skip))
     ["STANDARDS"] => :list_standards(0)

@@ -17,6 +17,8 @@ pub type Command =
   | hand_out(Technician)
   | report(Technician, Report)
   | withdraw(InstrumentName)
+  | certify(StandardName, last_day: time.Date)
+  | suspend(StandardName)
 
 pub Command is Bytes
 
@@ -71,7 +73,8 @@ pub fn changes() -> tasks.Notify { state_machine.on_change() }
 // The desk's commands have no sender.
 spec fn Command.sender(self) -> Technician? {
   match self {
-    :add_standard(_) | :add_instrument(_, _, _) | :withdraw(_) => none
+    :add_standard(_) | :add_instrument(_, _, _) | :withdraw(_) | :certify(_, _) | :suspend(_) =>
+      none
     :hand_out(technician) | :report(technician, _) => technician
   }
 }
@@ -81,6 +84,7 @@ spec fn Command.is_allowed(self, state: Lab, today: Today) -> Bool {
     :add_standard(name) => state.accepts_standard(name)
     :add_instrument(name, standard, _) => state.accepts_instrument(name, standard)
     :withdraw(name) => state.accepts_withdrawal(name)
+    :certify(standard, _) | :suspend(standard) => state.standards.has(standard)
     :hand_out(technician) => state.is_idle(technician)
     :report(technician, :finished(name)) => state.accepts_done(technician, name, today)
     :report(technician, :put_back(name)) => state.has_on_bench(technician, name)
@@ -99,6 +103,9 @@ spec fn Command.was_carried_out(self, before: Lab, after: Lab, today: Today) -> 
         other.deadline != deadline or other.is_ahead_of(added)
       }
     :withdraw(name) => not after.instruments.has(name)
+    :certify(standard, last_day) =>
+      after.fit_through.get(standard) == last_day and not after.suspended.has(standard)
+    :suspend(standard) => after.suspended.has(standard)
     :hand_out(technician) => match after.bench(technician) {
       :working(given) => before.is_next(given, today)
       :idle => not before.has_work(today)
@@ -147,6 +154,27 @@ fn apply(edit state: Lab, command: Command, today: Today) -> Bench? {
       or command == :withdraw(name)
   }
 
+  // **Only CERTIFY changes a standard's date, or ends its suspension.**
+  claim every standard: StandardName {
+    (command is :certify(named, _) and named == standard)
+      or (state.fit_through.get(standard) == (old state).fit_through.get(standard)
+        and (state.suspended.has(standard) == (old state).suspended.has(standard)
+          or command == :suspend(standard)))
+  }
+
+  // **Nothing gets onto a bench, or is accepted as done, while its standard is unfit.**
+  claim every standard, loan in state.loans {
+    loan.instrument is none
+      or (old state).loans.get(standard) == loan
+      or (old state).is_fit(standard, today)
+  }
+
+  claim every name, instrument in old state.instruments {
+    state.instruments.has(name)
+      or command == :withdraw(name)
+      or (old state).is_fit(instrument.standard, today)
+  }
+
   match command {
     :add_standard(name) => {
       state.add_standard(name)
@@ -158,6 +186,14 @@ fn apply(edit state: Lab, command: Command, today: Today) -> Bench? {
     }
     :withdraw(name) => {
       state.withdraw(name)
+      none
+    }
+    :certify(standard, last_day) => {
+      state.certify(standard, last_day)
+      none
+    }
+    :suspend(standard) => {
+      state.suspend(standard)
       none
     }
     :hand_out(technician) => {
@@ -206,6 +242,20 @@ pub fn withdraw(name: InstrumentName) {
   claim if succeeds { execute returned _ }
 
   _ = execute(:withdraw(name))
+}
+
+pub fn certify(standard: StandardName, last_day: time.Date) {
+  claim before execute(command, _) { command == :certify(standard, last_day) }
+  claim if succeeds { execute returned _ }
+
+  _ = execute(:certify(standard, last_day))
+}
+
+pub fn suspend(standard: StandardName) {
+  claim before execute(command, _) { command == :suspend(standard) }
+  claim if succeeds { execute returned _ }
+
+  _ = execute(:suspend(standard))
 }
 
 pub fn hand_out(technician: Technician, today: time.Date) -> Instrument? {

@@ -2,7 +2,7 @@
 pub type Refusal =
   | bad_command    // The line isn't a request. The server also closes the connection.
   | bad_name       // A name is too long, or isn't printable ASCII.
-  | bad_date       // A deadline isn't a calendar date in the form 2027-01-31.
+  | bad_date       // A date isn't a calendar date in the form 2027-01-31.
   | bad_number     // A listing's starting point isn't a whole number.
   | no_standard    // The lab has no standard by that name.
   | exists         // The lab already has one by that name.

@@ -123,6 +123,8 @@ fn respond(
   }
 
   claim before records.withdraw(name) { request == :withdraw(name) }
+  claim before records.certify(standard, last_day) { request == :certify(standard, last_day) }
+  claim before records.suspend(standard) { request == :suspend(standard) }
 
   // A session begins once HELLO has read the bench, and no request ends it.
   claim (session is none) == (old session is none and records.bench never returned _)
@@ -137,6 +139,8 @@ fn respond(
     :add_standard(_) => records.add_standard called
     :add_instrument(_, _, _) => records.add_instrument called
     :withdraw(_) => records.withdraw called
+    :certify(_, _) => records.certify called
+    :suspend(_) => records.suspend called
     :next => (old session)?.bench != :idle or floor.wait_for_instrument called
     :report(_) => old session is none or records.report called
     :hello(_) | :list_queue(_) | :list_standards(_) | :count_waiting => true
@@ -160,6 +164,8 @@ fn respond(
       :add_standard(_) => records.add_standard returned _
       :add_instrument(_, _, _) => records.add_instrument returned _
       :withdraw(_) => records.withdraw returned _
+      :certify(_, _) => records.certify returned _
+      :suspend(_) => records.suspend returned _
       :hello(technician) =>
         last records.bench(technician) returned saved and describes(result, saved)
       :next => last records.hand_out returned some(saved) and describes(result, :working(saved))
@@ -179,6 +185,14 @@ fn respond(
     }
     :withdraw(name) => {
       records.withdraw(name)
+      "OK"
+    }
+    :certify(standard, last_day) => {
+      records.certify(standard, last_day)
+      "OK"
+    }
+    :suspend(standard) => {
+      records.suspend(standard)
       "OK"
     }
     :list_queue(skip) => replies.queue(records.queue(skip), calendar.today(lab_zone))

@@ -105,13 +105,15 @@ fn Day.choose(self, edit rng: random.Rng) -> Step {
   person = Person.all[rng.below(3)]
   reference = Reference.all[rng.below(3)]
   item = Item.all[rng.below(5)]
-  match rng.below(15) {
+  match rng.below(18) {
     0 => :add_standard(reference)
     1..=3 => :add_instrument(item, reference, rng.below(5) - 2)
     4 => :finish(person, item)
     5 => :return_standard(person, reference)
     6 => :hand_out(person)
     7 => :withdraw(item)
+    8 => :suspend(reference)
+    9..=10 => :certify(reference, rng.below(4) - 1)
     else => {
       if @lab.entries.first_where(entry => entry.holder == person) is some(held) {
         return if rng.below(3) == 0 {
