@@ -15,6 +15,7 @@ import ./records
 import ./refusal { Refusal }
 
 const retry_delay = 500ms
+const date_check_interval = 1s
 
 // The right to act as a technician, which one connection has at a time. So nobody has two places in
 // line, and nothing else changes their bench. It's released however the connection ends.
@@ -205,7 +206,8 @@ fn take_turn(technician: Technician, lab_zone: zone.Zone) -> Turn? {
   :served(try instrument)
 }
 
-// Tells the line whether there's work, after every change to the records, until it's canceled.
+// Tells the line whether there's work, after every change to the records or the date, until it's
+// canceled. A new date can make work possible, if the clock has been set back.
 pub fn watch_for_work(lab_zone: zone.Zone) {
   claim before Floor.set_has_work(has_work) {
     last records.has_work returned found and found == has_work
@@ -213,13 +215,14 @@ pub fn watch_for_work(lab_zone: zone.Zone) {
 
   while not tasks.is_canceled() {
     records.changes().watch(watch => {
-      has_work = records.has_work(calendar.today(lab_zone)) catch _ {
+      today = calendar.today(lab_zone)
+      has_work = records.has_work(today) catch _ {
         _ = tasks.sleep(retry_delay)
         return
       }
 
       Floor.set_has_work(has_work)
-      _ = watch.wait()
+      while watch.wait(date_check_interval) is :timed_out and calendar.today(lab_zone) == today {}
     })
   }
 }

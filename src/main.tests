@@ -657,6 +657,17 @@ test "a standard lapses at midnight in the lab's time zone, with no request to p
   })
 }
 
+test "when a clock that ran ahead is set back, those waiting for a standard are served" {
+  with_lab(() => {
+    pass_midnight()
+    stock(["CERTIFY volt 2027-01-07", "INSTRUMENT meter volt 2027-01-10"])
+    expect send("ann", "NEXT") == ""
+    set_clock("2027-01-07T12:00:00Z")
+    wait(1s)
+    expect receive("ann") == "OK working meter volt 2027-01-10 3"
+  })
+}
+
 test "a turn that a full disk holds up until after midnight goes by the new date" {
   with_lab(() => {
     stock(["CERTIFY volt 2027-01-07", "INSTRUMENT meter volt 2027-01-10"])

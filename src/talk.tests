@@ -4,7 +4,7 @@ import random
 import time
 import server/scenarios { close, kill, move_clock, power_loss, send_sigterm, start, write_bytes }
 import ./main
-import ./model { Entry, Item, Model, Person, Reference, Step }
+import ./model { Entry, Item, Model, Offset, Person, Reference, Step }
 
 with scenarios
 
@@ -58,18 +58,37 @@ fn Day.run(edit self, step: Step, sender: Person?) -> Text {
   if sender is some(person) { @bench(person) } else { "OK" }
 }
 
+// Adds the replies that are due to those who are waiting.
+fn Day.serve_line(edit self, edit due: Map<Text, Text>) {
+  while @line.first() is some(first) and @lab.next() is not none {
+    @lab.run(:hand_out(first))
+    due[first.name] = @bench(first)
+    @line.remove(0)
+  }
+}
+
+fn set_clock(today: Offset) {
+  move_clock((time.parse("{date(today)}T12:00:00Z") else panic("not a time")) - Clock.now())
+}
+
+fn Day.change_date(edit self, today: Offset) {
+  @lab.today = today
+  var due = Map<Text, Text>()
+  @serve_line(edit due)
+  set_clock(today)
+  scenarios.wait(1s)
+  for person in Person.all {
+    expect exchange(person.name, "") == (due.get(person.name) else "")
+  }
+}
+
 fn Day.play(edit self, step: Step) {
   (sender, request) = request_for(step)
   if sender is some(person) and @line.has(person) { return }  // They're waiting for a reply.
 
   asker: Text = sender?.name else "desk"
   var due = Map.of_pairs([(asker, @run(step, sender))])
-  while @line.first() is some(first) and @lab.next() is not none {
-    @lab.run(:hand_out(first))
-    due[first.name] = @bench(first)
-    @line.remove(0)
-  }
-
+  @serve_line(edit due)
   expect exchange(asker, "{request}\n") == due[asker]
   for person in Person.all.filter(person => person != sender) {
     expect exchange(person.name, "") == (due.get(person.name) else "")
@@ -134,7 +153,7 @@ test "the server agrees with the model and a plain line, through hang-ups and re
 ) {
   set_time_limit(120s)
   scenarios.run(main.main, settings: ["--listen", "127.0.0.1:8090", "TZ=UTC"], () => {
-    move_clock((time.parse("2027-01-07T12:00:00Z") else panic("not a time")) - Clock.now())
+    set_clock(0)
     var day = Day {}, rng = random.new(seed)
     for person in Person.all { day.sign_in(person) }
     check_names_are_in_use()
@@ -153,6 +172,7 @@ test "the server agrees with the model and a plain line, through hang-ups and re
           for person in Person.all { day.reconnect(person) }
         }
         1..=3 => day.reconnect(Person.all[rng.below(3)])
+        4..=5 => day.change_date(rng.below(5) - 2)
         else => day.play(day.choose(edit rng))
       }
 
