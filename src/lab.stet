@@ -464,3 +464,18 @@ pub data Whereabouts { standard: StandardName, loan: Loan? }
 pub fn Lab.whereabouts(self, skip: Size) -> Page<Whereabouts> {
   page_of(@standards.map(standard => Whereabouts { standard, loan: @loans.get(standard) }), skip)
 }
+
+pub data Certificate { standard: StandardName, fitness: Fitness, last_day: time.Date? }
+
+// The earliest date comes first, and those with none come last. The sort is stable, so ties stay in
+// the order that they were added.
+pub fn Lab.certificates(self, skip: Size, today: time.Date) -> Page<Certificate> {
+  var rows = @standards.map(standard => Certificate {
+    standard,
+    fitness: @fitness(standard, today),
+    last_day: @fit_through.get(standard),
+  })
+
+  rows.sort_by(row => (row.last_day is none, row.last_day?.day_number() else 0))
+  page_of(rows, skip)
+}

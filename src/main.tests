@@ -226,6 +226,7 @@ test "a name stays signed in after any request, whether it's accepted or refused
       ("QUEUE 1", "OK 0 of 1"),
       ("QUEUE x", "ERR bad_number"),
       ("STANDARDS 1", "OK 0 of 1"),
+      ("CERTIFICATES 1", "OK 0 of 1"),
       ("WAITING", "OK 0"),
       ("HELLO ann", "ERR signed_in"),
       ("HELLO bob", "ERR signed_in"),
@@ -642,6 +643,32 @@ test "a standard that lapses at midnight stops DONE, and a wait from the day bef
 
     stock(["CERTIFY volt 2028-01-07"])
     expect receive("bob") == "OK working meter volt 2027-01-10 2"
+  })
+}
+
+test "certificates are listed by date, with ties in the order added, and survive a kill" {
+  with_lab(() => {
+    stock(["STANDARD mass", "STANDARD heat", "CERTIFY ohm 2027-03-01", "CERTIFY heat 2027-01-05"])
+    stock(["CERTIFY mass 2027-01-05", "SUSPEND heat", "SUSPEND heat"])
+    kill()
+    start([])
+    expect send("later", "CERTIFICATES") == """
+      OK 4 of 4
+      mass lapsed 2027-01-05 -2
+      heat suspended 2027-01-05 -2
+      ohm fit 2027-03-01 53
+      volt fit - -
+      """
+    expect send("later", "STANDARDS") == "OK 4 of 4\nvolt free\nohm free\nmass free\nheat free"
+    expect send("later", "CERTIFICATES 3") == "OK 1 of 4\nvolt fit - -"
+    expect send("later", "CERTIFICATES -1") == "ERR bad_number"
+  })
+}
+
+test "a standard with no date is listed after even the last date there is" {
+  with_lab(() => {
+    stock(["CERTIFY ohm 9999-12-31"])
+    expect send("desk", "CERTIFICATES") == "OK 2 of 2\nohm fit 9999-12-31 2912071\nvolt fit - -"
   })
 }
 

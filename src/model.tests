@@ -43,7 +43,7 @@ fn Model.position_of(self, reference: Reference) -> Int {
   @certificates.find_where(held => held.reference == reference) else fail Refusal.no_standard
 }
 
-fn Model.state(self, held: Certificate) -> Text {
+pub fn Model.state(self, held: Certificate) -> Text {
   if held.is_suspended { return "suspended" }
   if held.last_day is some(last_day) and @today >= last_day + 1 { "lapsed" } else { "fit" }
 }

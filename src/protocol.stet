@@ -12,6 +12,7 @@ pub type Request =
   | suspend(StandardName)
   | list_queue(skip: Size)
   | list_standards(skip: Size)
+  | list_certificates(skip: Size)
   | count_waiting
   | hello(Technician)
   | next
@@ -29,6 +30,8 @@ pub fn parse(line: [u8]) -> Request {
     ["QUEUE", skip] => :list_queue(parse_skip(skip))
     ["STANDARDS"] => :list_standards(0)
     ["STANDARDS", skip] => :list_standards(parse_skip(skip))
+    ["CERTIFICATES"] => :list_certificates(0)
+    ["CERTIFICATES", skip] => :list_certificates(parse_skip(skip))
     ["WAITING"] => :count_waiting
     ["HELLO", name] => :hello(parse_technician(name))
     ["NEXT"] => :next

@@ -4,7 +4,7 @@ import error
 import tasks
 import time
 import server/state_machine
-import ./lab { Bench, Instrument, Lab, Loan, Page, Today, Whereabouts }
+import ./lab { Bench, Certificate, Instrument, Lab, Loan, Page, Today, Whereabouts }
 import ./names { InstrumentName, StandardName, Technician }
 import ./refusal { Refusal }
 
@@ -36,12 +36,14 @@ pub Entry is Bytes {
 pub type Query =
   | queue(skip: Size)
   | standards(skip: Size)
+  | certificates(skip: Size, today: time.Date)
   | bench(Technician)
   | has_work(today: time.Date)
 
 pub type Finding =
   | queue(Page<Instrument>)
   | standards(Page<Whereabouts>)
+  | certificates(Page<Certificate>)
   | bench(Bench)
   | has_work(Bool)
 
@@ -287,6 +289,7 @@ fn find(state: Lab, query: Query) -> Finding {
   match query {
     :queue(skip) => :queue(state.queue(skip))
     :standards(skip) => :standards(state.whereabouts(skip))
+    :certificates(skip, today) => :certificates(state.certificates(skip, today))
     :bench(technician) => :bench(state.bench(technician))
     :has_work(today) => :has_work(state.has_work(today))
   }
@@ -311,6 +314,11 @@ pub fn queue(skip: Size) -> Page<Instrument> {
 
 pub fn standards(skip: Size) -> Page<Whereabouts> {
   :standards(page) = look_up(:standards(skip)) else panic(wrong_finding)
+  page
+}
+
+pub fn certificates(skip: Size, today: time.Date) -> Page<Certificate> {
+  :certificates(page) = look_up(:certificates(skip, today)) else panic(wrong_finding)
   page
 }
 

@@ -1,7 +1,7 @@
 // Words the replies. README.md lists them.
 import time
 import ./calendar
-import ./lab { Bench, Instrument, Page, Whereabouts }
+import ./lab { Bench, Certificate, Instrument, Page, Whereabouts }
 
 pub fn bench(contents: Bench, today: time.Date) -> Text {
   claim result == match contents {
@@ -23,6 +23,13 @@ pub fn queue(page: Page<Instrument>, today: time.Date) -> Text {
 }
 
 pub fn standards(page: Page<Whereabouts>) -> Text { listing(page.total, page.rows.map(locate)) }
+
+pub fn certificates(page: Page<Certificate>, today: time.Date) -> Text {
+  listing(page.total, page.rows.map(row => {
+    last_day = row.last_day else return "{row.standard} {row.fitness.name} - -"
+    "{row.standard} {row.fitness.name} {last_day} {calendar.days_left(today, last_day)}"
+  }))
+}
 
 fn listing(total: Size, lines: [Text]) -> Text {
   var reply = "OK {lines.size} of {total}"

@@ -143,7 +143,7 @@ fn respond(
     :suspend(_) => records.suspend called
     :next => (old session)?.bench != :idle or floor.wait_for_instrument called
     :report(_) => old session is none or records.report called
-    :hello(_) | :list_queue(_) | :list_standards(_) | :count_waiting => true
+    :hello(_) | :list_queue(_) | :list_standards(_) | :list_certificates(_) | :count_waiting => true
   }
 
   // The session's copy of the bench is the one in its latest reply.
@@ -170,7 +170,7 @@ fn respond(
         last records.bench(technician) returned saved and describes(result, saved)
       :next => last records.hand_out returned some(saved) and describes(result, :working(saved))
       :report(_) => last records.report returned saved and describes(result, saved)
-      :list_queue(_) | :list_standards(_) | :count_waiting => true
+      :list_queue(_) | :list_standards(_) | :list_certificates(_) | :count_waiting => true
     }
   }
 
@@ -197,6 +197,10 @@ fn respond(
     }
     :list_queue(skip) => replies.queue(records.queue(skip), calendar.today(lab_zone))
     :list_standards(skip) => replies.standards(records.standards(skip))
+    :list_certificates(skip) => {
+      today = calendar.today(lab_zone)
+      replies.certificates(records.certificates(skip, today), today)
+    }
     :count_waiting => "OK {Floor.count_waiting()}"
     :hello(technician) => {
       if session is not none { fail Refusal.signed_in }

@@ -106,10 +106,26 @@ fn Day.reconnect(edit self, person: Person) {
   @sign_in(person)
 }
 
+fn Day.certificates(self) -> List<Text> {
+  var rows = List<Text>()
+  for day in -2..=2 {
+    for held in @lab.certificates.filter(held => held.last_day == day) {
+      rows.push("{held.reference.name} {@lab.state(held)} {date(day)} {day - @lab.today}")
+    }
+  }
+
+  undated = @lab.certificates.filter(held => held.last_day is none)
+  rows + undated.map(held => "{held.reference.name} {@lab.state(held)} - -")
+}
+
+fn check_listing(request: Str, rows: List<Text>) {
+  expect exchange("desk", "{request}\n").lines().map(row => Text(row))
+    == ["OK {rows.size} of {rows.size}"] + rows
+}
+
 fn Day.check_listings(self) {
-  queue = @lab.queue().map(entry => @describe(entry))
-  expect exchange("desk", "QUEUE\n").lines().map(row => Text(row))
-    == ["OK {queue.size} of {queue.size}"] + queue
+  check_listing("QUEUE", @lab.queue().map(entry => @describe(entry)))
+  check_listing("CERTIFICATES", @certificates())
   expect exchange("desk", "WAITING\n") == "OK {@line.size}"
 }
 
