@@ -6,6 +6,7 @@ must only panic explicitly
 
 import bytes { Bytes }
 import time
+import ./history { History, Job }
 import ./names { InstrumentName, StandardName, Technician }
 import ./refusal { Refusal }
 
@@ -39,7 +40,7 @@ pub type Bench = idle | working(Instrument) | holding(StandardName)
 pub type Fitness = fit | lapsed | suspended
 
 // The date of a hand-out or a report. It's none only in a log from before standards had dates. No
-// standard with a date counts as fit then.
+// standard with a date counts as fit then, and no job is remembered.
 pub type Today = time.Date?
 
 // `instruments` has all that aren't finished or withdrawn, even those on a bench, so one that's put
@@ -50,6 +51,7 @@ pub type Lab {
   pub readonly loans: Map<StandardName, Loan> = Map(),
   pub readonly fit_through: Map<StandardName, time.Date> = Map(),
   pub readonly suspended: Set<StandardName> = Set(),
+  pub readonly history: History = History.new(),
   arrivals: Int = 0,
 }
   claim every name, instrument in @instruments { instrument.name == name }
@@ -187,6 +189,7 @@ pub fn Lab.withdraw(edit self, name: InstrumentName) {
   instrument = @instruments.get(name) else fail Refusal.no_instrument
   if @loans.get(instrument.standard)?.instrument == name { fail Refusal.on_bench }
   @instruments.swap_remove(name)
+  @history.note_withdrawal(name)
 }
 
 // ## Fit and unfit standards
@@ -394,7 +397,8 @@ pub spec fn Lab.accepts_done(
     and @is_fit(instrument.standard, today)
 }
 
-// Takes a finished instrument off its bench, and off the records. The standard stays out.
+// Takes a finished instrument off its bench, and off the records, and remembers the job. The
+// standard stays out.
 pub fn Lab.finish(edit self, technician: Technician, name: InstrumentName, today: Today) {
   claim succeeds == (old self).accepts_done(technician, name, today)
   claim if succeeds { not @instruments.has(name) } else { identical(self, old self) }
@@ -407,6 +411,7 @@ pub fn Lab.finish(edit self, technician: Technician, name: InstrumentName, today
   if @fitness(standard, today) is not :fit { fail Refusal.unfit }
   @put_back(technician, name)
   @instruments.swap_remove(name)
+  if today is some(date) { @history.remember(name, standard, technician, date) }
 }
 
 pub fn Lab.return_standard(edit self, technician: Technician, standard: StandardName) {
@@ -478,4 +483,12 @@ pub fn Lab.certificates(self, skip: Size, today: time.Date) -> Page<Certificate>
 
   rows.sort_by(row => (row.last_day is none, row.last_day?.day_number() else 0))
   page_of(rows, skip)
+}
+
+// The remembered jobs on a standard, newest first, or none if there's no such standard.
+pub fn Lab.trace(self, standard: StandardName, skip: Size) -> Page<Job>? {
+  if not @standards.has(standard) { return none }
+  var jobs = @history.jobs_on(standard)
+  jobs.reverse()
+  page_of(jobs, skip)
 }

@@ -112,6 +112,12 @@ fn take_step(edit lab: Lab, edit model: Model, step: Step) {
   expect lab.has_work(today) == (model.next() is not none)
   expect lab.queue(0).rows.map(row => Text(row.name))
     == model.queue().map(entry => Text(entry.item.name))
+  for held in model.certificates {
+    page = lab.trace(StandardName(held.reference.name), 0) else panic("it's on record")
+    expect page.rows.map(job => "{job.instrument} {job.technician} {job.date}")
+      == model.trace(held.reference).map(job => "{job.item.name} {job.person.name} {day(job.day)}")
+  }
+
   for person in Person.all {
     expect contents(lab.bench(Technician(person.name))) == model.bench(person)
   }

@@ -227,6 +227,8 @@ test "a name stays signed in after any request, whether it's accepted or refused
       ("QUEUE x", "ERR bad_number"),
       ("STANDARDS 1", "OK 0 of 1"),
       ("CERTIFICATES 1", "OK 0 of 1"),
+      ("TRACE volt", "OK 0 of 0"),
+      ("TRACE mass", "ERR no_standard"),
       ("WAITING", "OK 0"),
       ("HELLO ann", "ERR signed_in"),
       ("HELLO bob", "ERR signed_in"),
@@ -640,6 +642,7 @@ test "a standard that lapses at midnight stops DONE, and a wait from the day bef
     expect send("ann", "PUTBACK meter") == "OK holding volt"
     expect send("ann", "RETURN volt") == "OK idle"
     expect receive("bob") == ""
+    expect send("desk", "TRACE volt") == "OK 0 of 0"
 
     stock(["CERTIFY volt 2028-01-07"])
     expect receive("bob") == "OK working meter volt 2027-01-10 2"
@@ -716,6 +719,7 @@ test "a restart on a later day keeps what was handed out and done while the stan
     kill()
     start([])
     expect send("later", "HELLO ann\nQUEUE") == "OK holding volt\nOK 0 of 0"
+    expect send("later", "TRACE volt") == "OK 1 of 1\nmeter ann 2027-01-07"
   })
 }
 
@@ -746,6 +750,30 @@ test "a technician who misses out to a suspension keeps their place" {
 
     stock(["CERTIFY volt 2027-01-07"])
     expect receive("bob") == "OK working meter volt 2027-01-10 3"
+  })
+}
+
+// ## Finding and redoing work
+
+// The desk adds each instrument, and the technician does it and returns the standard.
+fn finish(technician: Str, standard: Str, instruments: [Str]) {
+  for name in instruments {
+    stock(["INSTRUMENT {name} {standard} 2027-01-01"])
+    expect send(technician, "NEXT").starts_with("OK working {name} ")
+    expect send(technician, "DONE {name}\nRETURN {standard}") == "OK holding {standard}\nOK idle"
+  }
+}
+
+test "a job is remembered until the instrument's next one, through adding and withdrawing it" {
+  with_lab(() => {
+    finish("ann", "volt", ["a", "b", "c"])
+    finish("bob", "volt", ["a"])
+    finish("bob", "ohm", ["c"])
+    stock(["INSTRUMENT a ohm 2027-02-01", "INSTRUMENT b ohm 2027-02-01", "WITHDRAW b"])
+    expect send("desk", "TRACE volt") == "OK 2 of 2\na bob 2027-01-07\nb ann 2027-01-07"
+    expect send("desk", "TRACE volt 1") == "OK 1 of 2\nb ann 2027-01-07"
+    expect send("desk", "TRACE ohm") == "OK 1 of 1\nc bob 2027-01-07"
+    expect send("desk", "TRACE amp x") == "ERR bad_number"
   })
 }
 
@@ -798,6 +826,7 @@ test "whatever fails, a standard is on one bench, and a confirmed report is kept
     place = send("desk", "STANDARDS").trim_prefix("OK 1 of 1\nvolt ")
     stage = stages.find(place) else panic("the standard is somewhere else")
     if done == "OK holding volt" { expect stage >= 1 }
+    expect (send("desk", "TRACE volt") == "OK 0 of 0") == (stage == 0)
     if returned == "OK idle" { expect stage >= 2 }
     if to_bob.starts_with("OK") { expect stage == 3 }
   })

@@ -22,13 +22,16 @@ pub data Entry { item: Item, needs: Reference, deadline: Offset, holder: Person?
 
 pub data Certificate { reference: Reference, last_day: Offset? = none, is_suspended: Bool = false }
 
-// `entries` and `certificates` are in the order that they were added.
+pub data Work { item: Item, used: Reference, person: Person, day: Offset }
+
+// `entries`, `jobs` and `certificates` are in the order that they were added.
 pub data Model {
   today: Offset = 0,
   certificates: List<Certificate> = [],
   shelf: List<Reference> = [],
   out: List<(Reference, Person)> = [],
   entries: List<Entry> = [],
+  jobs: List<Work> = [],
 }
 
 fn Model.knows(self, reference: Reference) -> Bool {
@@ -95,7 +98,8 @@ pub fn Model.run(edit self, step: Step) {
     :finish(person, item) => {
       at = @position_on_bench(person, item)
       if not @is_fit(@entries[at].needs) { fail Refusal.unfit }
-      _ = @entries.remove(at)
+      @jobs.retain(job => job.item != item)
+      @jobs.push(Work { item, used: @entries.remove(at).needs, person, day: @today })
     }
     :put_back(person, item) => @entries[@position_on_bench(person, item)].holder = none
     :return_standard(person, reference) => {
@@ -104,6 +108,10 @@ pub fn Model.run(edit self, step: Step) {
       @shelf.push(@out.remove(at).0)
     }
   }
+}
+
+pub fn Model.trace(self, reference: Reference) -> List<Work> {
+  @jobs.filter(job => job.used == reference).reversed()
 }
 
 pub fn Model.bench(self, person: Person) -> Text {

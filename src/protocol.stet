@@ -13,6 +13,7 @@ pub type Request =
   | list_queue(skip: Size)
   | list_standards(skip: Size)
   | list_certificates(skip: Size)
+  | list_jobs(StandardName, skip: Size)
   | count_waiting
   | hello(Technician)
   | next
@@ -32,6 +33,8 @@ pub fn parse(line: [u8]) -> Request {
     ["STANDARDS", skip] => :list_standards(parse_skip(skip))
     ["CERTIFICATES"] => :list_certificates(0)
     ["CERTIFICATES", skip] => :list_certificates(parse_skip(skip))
+    ["TRACE", name] => :list_jobs(parse_standard(name), 0)
+    ["TRACE", name, skip] => :list_jobs(parse_standard(name), parse_skip(skip))
     ["WAITING"] => :count_waiting
     ["HELLO", name] => :hello(parse_technician(name))
     ["NEXT"] => :next

@@ -4,6 +4,7 @@ import error
 import tasks
 import time
 import server/state_machine
+import ./history { Job }
 import ./lab { Bench, Certificate, Instrument, Lab, Loan, Page, Today, Whereabouts }
 import ./names { InstrumentName, StandardName, Technician }
 import ./refusal { Refusal }
@@ -37,6 +38,7 @@ pub type Query =
   | queue(skip: Size)
   | standards(skip: Size)
   | certificates(skip: Size, today: time.Date)
+  | jobs(StandardName, skip: Size)
   | bench(Technician)
   | has_work(today: time.Date)
 
@@ -44,6 +46,7 @@ pub type Finding =
   | queue(Page<Instrument>)
   | standards(Page<Whereabouts>)
   | certificates(Page<Certificate>)
+  | jobs(Page<Job>?)
   | bench(Bench)
   | has_work(Bool)
 
@@ -290,6 +293,7 @@ fn find(state: Lab, query: Query) -> Finding {
     :queue(skip) => :queue(state.queue(skip))
     :standards(skip) => :standards(state.whereabouts(skip))
     :certificates(skip, today) => :certificates(state.certificates(skip, today))
+    :jobs(standard, skip) => :jobs(state.trace(standard, skip))
     :bench(technician) => :bench(state.bench(technician))
     :has_work(today) => :has_work(state.has_work(today))
   }
@@ -320,6 +324,11 @@ pub fn standards(skip: Size) -> Page<Whereabouts> {
 pub fn certificates(skip: Size, today: time.Date) -> Page<Certificate> {
   :certificates(page) = look_up(:certificates(skip, today)) else panic(wrong_finding)
   page
+}
+
+pub fn jobs(standard: StandardName, skip: Size) -> Page<Job> {
+  :jobs(page) = look_up(:jobs(standard, skip)) else panic(wrong_finding)
+  page else fail Refusal.no_standard
 }
 
 pub fn bench(technician: Technician) -> Bench {

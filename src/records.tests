@@ -27,6 +27,7 @@ test "an old snapshot opens, and an old log leads to the same lab" {
   expect saved.standards.keys() == ["volt", "ohm"] and saved.instruments.keys() == ["b"]
   expect saved.bench("ann") is :working(instrument) and instrument.name == "b"
   expect saved.fit_through.is_empty() and saved.suspended.is_empty()
+  expect saved.history.jobs.is_empty()
 
   var replayed = Lab.new()
   for hex in old_log {

@@ -1,6 +1,7 @@
 // Words the replies. README.md lists them.
 import time
 import ./calendar
+import ./history { Job }
 import ./lab { Bench, Certificate, Instrument, Page, Whereabouts }
 
 pub fn bench(contents: Bench, today: time.Date) -> Text {
@@ -29,6 +30,10 @@ pub fn certificates(page: Page<Certificate>, today: time.Date) -> Text {
     last_day = row.last_day else return "{row.standard} {row.fitness.name} - -"
     "{row.standard} {row.fitness.name} {last_day} {calendar.days_left(today, last_day)}"
   }))
+}
+
+pub fn jobs(page: Page<Job>) -> Text {
+  listing(page.total, page.rows.map(job => "{job.instrument} {job.technician} {job.date}"))
 }
 
 fn listing(total: Size, lines: [Text]) -> Text {

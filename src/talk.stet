@@ -143,7 +143,12 @@ fn respond(
     :suspend(_) => records.suspend called
     :next => (old session)?.bench != :idle or floor.wait_for_instrument called
     :report(_) => old session is none or records.report called
-    :hello(_) | :list_queue(_) | :list_standards(_) | :list_certificates(_) | :count_waiting => true
+    :hello(_)
+      | :list_queue(_)
+      | :list_standards(_)
+      | :list_certificates(_)
+      | :list_jobs(_, _)
+      | :count_waiting => true
   }
 
   // The session's copy of the bench is the one in its latest reply.
@@ -170,7 +175,11 @@ fn respond(
         last records.bench(technician) returned saved and describes(result, saved)
       :next => last records.hand_out returned some(saved) and describes(result, :working(saved))
       :report(_) => last records.report returned saved and describes(result, saved)
-      :list_queue(_) | :list_standards(_) | :list_certificates(_) | :count_waiting => true
+      :list_queue(_)
+        | :list_standards(_)
+        | :list_certificates(_)
+        | :list_jobs(_, _)
+        | :count_waiting => true
     }
   }
 
@@ -201,6 +210,7 @@ fn respond(
       today = calendar.today(lab_zone)
       replies.certificates(records.certificates(skip, today), today)
     }
+    :list_jobs(standard, skip) => replies.jobs(records.jobs(standard, skip))
     :count_waiting => "OK {Floor.count_waiting()}"
     :hello(technician) => {
       if session is not none { fail Refusal.signed_in }

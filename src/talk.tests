@@ -126,6 +126,8 @@ fn check_listing(request: Str, rows: List<Text>) {
 fn Day.check_listings(self) {
   check_listing("QUEUE", @lab.queue().map(entry => @describe(entry)))
   check_listing("CERTIFICATES", @certificates())
+  jobs = @lab.trace(:volt).map(job => "{job.item.name} {job.person.name} {date(job.day)}")
+  check_listing("TRACE volt", jobs)
   expect exchange("desk", "WAITING\n") == "OK {@line.size}"
 }
 
