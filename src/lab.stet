@@ -83,7 +83,7 @@ pub type Lab {
 
   // **Only the desk's additions put anything on record.**
   claim every method except [add_standard] { identical(@standards, old @standards) }
-  claim every method except [add_instrument] {
+  claim every method except [add_instrument, redo] {
     every name, _ in @instruments { (old @instruments).has(name) }
   }
 
@@ -104,14 +104,15 @@ pub type Lab {
     }
   }
 
-  // **An instrument stays on record, unchanged, until it's finished or withdrawn.**
-  claim every method except [finish, withdraw] {
+  // **An instrument stays on record, unchanged, until it's finished or withdrawn,** except that
+  // being called back can bring its deadline forward.
+  claim every method except [finish, withdraw, redo] {
     every name, instrument in old @instruments { @instruments.get(name) == instrument }
   }
 
   // **Only the desk changes a standard's date, or begins or ends its suspension.**
   claim every method except [certify] { identical(@fit_through, old @fit_through) }
-  claim every method except [certify, suspend] { identical(@suspended, old @suspended) }
+  claim every method except [certify, suspend, redo] { identical(@suspended, old @suspended) }
 
 pub Lab is Bytes
 
@@ -426,6 +427,37 @@ pub fn Lab.return_standard(edit self, technician: Technician, standard: Standard
   if loan.technician != technician { fail Refusal.not_yours }
   if loan.instrument is not none { fail Refusal.unfinished }
   @loans.swap_remove(standard)
+}
+
+// ## Redoing work
+
+// Suspends a standard, and calls back what it was used on from `since`. Returns how many that is.
+pub fn Lab.redo(edit self, standard: StandardName, since: time.Date, deadline: time.Date) -> Size {
+  if not @standards.has(standard) { fail Refusal.no_standard }
+  if @history.has_dropped(standard, since) { fail Refusal.too_old }
+
+  jobs = @history.jobs_on(standard)
+    .filter(job => since <= job.date and not @is_withdrawn(job.instrument))
+  additions = jobs.count(job => not @instruments.has(job.instrument))
+  if additions > max_instruments - @instruments.size { fail Refusal.full }
+
+  @suspended.add(standard)
+  for job in jobs {
+    name = job.instrument
+    if edit @instruments.get(name) is some(instrument) {
+      if deadline < instrument.deadline { instrument.deadline = deadline }
+    } else {
+      @instruments[name] = Instrument { name, standard, deadline, arrival: @arrivals }
+      @arrivals += 1
+    }
+  }
+
+  jobs.size
+}
+
+// It was withdrawn after its remembered job, and hasn't been added again.
+fn Lab.is_withdrawn(self, name: InstrumentName) -> Bool {
+  @history.withdrawn.has(name) and not @instruments.has(name)
 }
 
 // ## Listings

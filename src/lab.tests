@@ -71,6 +71,54 @@ test "a standard is fit through its date, and a suspension outlasts any date" {
   expect lab.fitness("volt", date("2027-01-07")) is :lapsed
 }
 
+// ## Redoing work
+
+// Ann does an instrument that's added for her.
+fn Lab.do_job(edit self, name: InstrumentName, standard: StandardName, today: time.Date) {
+  @add_instrument(name, standard, today)
+  expect @hand_out("ann", today)?.name == name
+  @finish("ann", name, today)
+  @return_standard("ann", standard)
+}
+
+test "a REDO that would pass 100,000 instruments is refused, and one that reaches it isn't" {
+  today = date("2027-01-07")
+  deadline = date("2027-01-15")
+  var lab = Lab.new()
+  lab.add_standard("volt")
+  lab.add_standard("ohm")
+  lab.do_job("a", "volt", today)
+  lab.do_job("b", "volt", today)
+  for i in 0..99_999 { lab.add_instrument(InstrumentName("i{i}"), "ohm", deadline) }
+
+  expect lab.redo("volt", today, deadline) fails :full
+  expect lab.fitness("volt", today) is :fit and lab.queue(0).total == 99_999
+
+  lab.withdraw("i0")
+  expect lab.redo("volt", today, deadline) == 2
+  expect lab.redo("volt", today, deadline) == 2  // Those that are on record need no room.
+  expect lab.queue(0).total == 100_000
+}
+
+test "the newest 200,000 jobs are remembered, and a REDO that needs an older one is refused" {
+  set_time_limit(120s)
+  var lab = Lab.new()
+  lab.add_standard("volt")
+  lab.add_standard("ohm")
+  for i in 0..200_000 {
+    lab.do_job(InstrumentName("i{i}"), "volt", day(if i == 0 { 0 } else { 1 }))
+  }
+
+  expect lab.redo("volt", day(0), day(9)) fails :full
+
+  lab.do_job("extra", "ohm", day(2))
+  expect lab.trace("volt", 199_998)?.rows.map(job => Text(job.instrument)) == ["i1"]
+  expect lab.redo("volt", day(0), day(9)) fails :too_old
+  expect lab.redo("volt", day(1), day(9)) fails :full
+  expect lab.fitness("volt", day(2)) is :fit
+  expect lab.redo("ohm", day(0), day(9)) == 1
+}
+
 // ## Against the model
 
 fn day(offset: Int) -> time.Date {
@@ -84,6 +132,8 @@ fn Lab.run(edit self, step: Step, today: time.Date) {
       @add_instrument(InstrumentName(item.name), StandardName(needs.name), day(deadline))
     :certify(reference, last_day) => @certify(StandardName(reference.name), day(last_day))
     :suspend(reference) => @suspend(StandardName(reference.name))
+    :redo(reference, since, deadline) =>
+      _ = @redo(StandardName(reference.name), day(since), day(deadline))
     :withdraw(item) => @withdraw(InstrumentName(item.name))
     :hand_out(person) => _ = @hand_out(Technician(person.name), today)
     :finish(person, item) => @finish(Technician(person.name), InstrumentName(item.name), today)
@@ -110,8 +160,8 @@ fn take_step(edit lab: Lab, edit model: Model, step: Step) {
   today = day(model.today)
   expect refusal_of(() => lab.run(step, today)) == refusal_of(() => model.run(step))
   expect lab.has_work(today) == (model.next() is not none)
-  expect lab.queue(0).rows.map(row => Text(row.name))
-    == model.queue().map(entry => Text(entry.item.name))
+  expect lab.queue(0).rows.map(row => "{row.name} {row.standard} {row.deadline}")
+    == model.queue().map(entry => "{entry.item.name} {entry.needs.name} {day(entry.deadline)}")
   for held in model.certificates {
     page = lab.trace(StandardName(held.reference.name), 0) else panic("it's on record")
     expect page.rows.map(job => "{job.instrument} {job.technician} {job.date}")
@@ -134,12 +184,12 @@ test "the lab agrees with the model, from empty" (steps: List<(Offset, Step)>) {
 // Most random steps are refused, so this takes many, to get instruments through their whole cycle.
 test "the lab agrees with the model over a long run, as the date moves either way" (seed: u32) {
   var lab = Lab.new(), model = Model {}, rng = random.new(seed)
-  for _ in 0..400 {
+  for _ in 0..500 {
     if rng.below(20) == 0 { model.today = rng.below(5) - 2 }
     person = Person.all[rng.below(3)]
     reference = Reference.all[rng.below(3)]
     item = Item.all[rng.below(5)]
-    step: Step = match rng.below(8) {
+    step: Step = match rng.below(10) {
       0 => :add_standard(reference)
       1 => :add_instrument(item, reference, rng.below(5) - 2)
       2 => :hand_out(person)
@@ -151,6 +201,8 @@ test "the lab agrees with the model over a long run, as the date moves either wa
       } else {
         :certify(reference, rng.below(4) - 1)
       }
+      7 => :certify(reference, 2)
+      8 => :redo(reference, rng.below(5) - 2, rng.below(5) - 2)
       else => :return_standard(person, reference)
     }
 

@@ -13,6 +13,7 @@ pub type Step =
   | withdraw(Item)
   | certify(Reference, Offset)
   | suspend(Reference)
+  | redo(Reference, since: Offset, deadline: Offset)
   | hand_out(Person)
   | finish(Person, Item)
   | put_back(Person, Item)
@@ -32,6 +33,7 @@ pub data Model {
   out: List<(Reference, Person)> = [],
   entries: List<Entry> = [],
   jobs: List<Work> = [],
+  withdrawn: List<Item> = [],  // These haven't been added again.
 }
 
 fn Model.knows(self, reference: Reference) -> Bool {
@@ -64,6 +66,11 @@ fn Model.position_on_bench(self, person: Person, item: Item) -> Int {
     else fail Refusal.not_yours
 }
 
+pub fn Model.to_call_back(self, reference: Reference, since: Offset) -> List<Item> {
+  used = @jobs.filter(job => job.used == reference and job.day >= since).map(job => job.item)
+  used.filter(item => not @withdrawn.has(item))
+}
+
 pub fn Model.run(edit self, step: Step) {
   match step {
     :add_standard(reference) => {
@@ -75,17 +82,29 @@ pub fn Model.run(edit self, step: Step) {
       if @entries.any(entry => entry.item == item) { fail Refusal.exists }
       if not @knows(needs) { fail Refusal.no_standard }
       @entries.push(Entry { item, needs, deadline })
+      @withdrawn.retain(other => other != item)
     }
     :withdraw(item) => {
       at = @entries.find_where(entry => entry.item == item) else fail Refusal.no_instrument
       if @entries[at].holder is not none { fail Refusal.on_bench }
       _ = @entries.remove(at)
+      @withdrawn.push(item)
     }
     :certify(reference, last_day) => @certificates[@position_of(reference)] = Certificate {
       reference,
       last_day,
     }
     :suspend(reference) => @certificates[@position_of(reference)].is_suspended = true
+    :redo(reference, since, deadline) => {
+      @run(:suspend(reference))
+      for item in @to_call_back(reference, since) {
+        if edit @entries.first_where(entry => entry.item == item) is some(entry) {
+          entry.deadline = min(entry.deadline, deadline)
+        } else {
+          @run(:add_instrument(item, reference, deadline))
+        }
+      }
+    }
     :hand_out(person) => {
       if @out.any(pair => pair.1 == person) { fail Refusal.busy }
       next = @next() else return

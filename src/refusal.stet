@@ -16,3 +16,4 @@ pub type Refusal =
   | no_instrument  // The lab has no unfinished instrument by that name.
   | on_bench       // The instrument is on a bench, and its technician has to put it back first.
   | unfit          // The instrument's standard is lapsed or suspended, so the work doesn't count.
+  | too_old        // A job that might have to be redone has been dropped to make room.

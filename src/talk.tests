@@ -40,6 +40,8 @@ fn request_for(step: Step) -> (Person?, Text) {
     :withdraw(item) => (none, "WITHDRAW {item.name}")
     :certify(reference, last_day) => (none, "CERTIFY {reference.name} {date(last_day)}")
     :suspend(reference) => (none, "SUSPEND {reference.name}")
+    :redo(reference, since, deadline) =>
+      (none, "REDO {reference.name} {date(since)} {date(deadline)}")
     :hand_out(person) => (person, "NEXT")
     :finish(person, item) => (person, "DONE {item.name}")
     :put_back(person, item) => (person, "PUTBACK {item.name}")
