@@ -431,8 +431,56 @@ pub fn Lab.return_standard(edit self, technician: Technician, standard: Standard
 
 // ## Redoing work
 
+// Its remembered job used the standard on or after `since`, and it doesn't stand withdrawn.
+pub spec fn Lab.calls_back(
+  self,
+  name: InstrumentName,
+  standard: StandardName,
+  since: time.Date,
+) -> Bool {
+  @history.jobs.get(name) is some(job)
+    and job.standard == standard
+    and job.date >= since
+    and (@instruments.has(name) or not @history.withdrawn.has(name))
+}
+
+pub spec fn Lab.accepts_redo(self, standard: StandardName, since: time.Date) -> Bool {
+  additions = @history.jobs.values().count(
+    job => @calls_back(job.instrument, standard, since) and not @instruments.has(job.instrument)
+  )
+  @standards.has(standard)
+    and not @history.has_dropped(standard, since)
+    and @instruments.size + additions <= 100_000
+}
+
+// **Every instrument that should be called back is on record and due by the deadline, and no other
+// has changed.**
+pub spec fn Lab.has_called_back(
+  self,
+  before: Lab,
+  standard: StandardName,
+  since: time.Date,
+  deadline: time.Date,
+) -> Bool {
+  every name: InstrumentName {
+    if before.calls_back(name, standard, since) {
+      @instruments.get(name) is some(instrument) and instrument.deadline <= deadline
+    } else {
+      @instruments.get(name) == before.instruments.get(name)
+    }
+  }
+}
+
 // Suspends a standard, and calls back what it was used on from `since`. Returns how many that is.
 pub fn Lab.redo(edit self, standard: StandardName, since: time.Date, deadline: time.Date) -> Size {
+  claim succeeds == (old self).accepts_redo(standard, since)
+  claim if fails { identical(self, old self) }
+  claim if succeeds {
+    @suspended.has(standard) and @has_called_back(old self, standard, since, deadline)
+  }
+
+  claim @keeps_other_certificates(old self, standard)
+
   if not @standards.has(standard) { fail Refusal.no_standard }
   if @history.has_dropped(standard, since) { fail Refusal.too_old }
 

@@ -220,6 +220,7 @@ test "a name stays signed in after any request, whether it's accepted or refused
       ("INSTRUMENT probe volt 2027-01-07", "OK"),
       ("WITHDRAW probe", "OK"),
       ("WITHDRAW probe", "ERR no_instrument"),
+      ("REDO volt 2027-01-07 2027-01-07", "OK 0"),
       ("SUSPEND volt", "OK"),
       ("SUSPEND mass", "ERR no_standard"),
       ("CERTIFY volt 2027-01-07", "OK"),
@@ -774,6 +775,99 @@ test "a job is remembered until the instrument's next one, through adding and wi
     expect send("desk", "TRACE volt 1") == "OK 1 of 2\nb ann 2027-01-07"
     expect send("desk", "TRACE ohm") == "OK 1 of 1\nc bob 2027-01-07"
     expect send("desk", "TRACE amp x") == "ERR bad_number"
+  })
+}
+
+test "REDO calls back the work since a date, oldest first, and holds it until CERTIFY" {
+  with_lab(() => {
+    finish("ann", "volt", ["a"])
+    pass_midnight()
+    finish("bob", "volt", ["c"])
+    finish("ann", "volt", ["b"])
+    finish("ann", "ohm", ["d"])
+    expect send("desk", "TRACE volt") == """
+      OK 3 of 3
+      b ann 2027-01-08
+      c bob 2027-01-08
+      a ann 2027-01-07
+      """
+    expect send("desk", "REDO volt 2027-01-08 2027-01-15") == "OK 2"
+    kill()
+    start([])
+    for name in ["desk", "ann"] { close(name) }
+    expect send("desk", "QUEUE") == "OK 2 of 2\nc volt 2027-01-15 7\nb volt 2027-01-15 7"
+
+    sign_in(["ann"])
+    expect send("ann", "NEXT") == ""
+    stock(["CERTIFY volt 2028-01-08"])
+    expect receive("ann") == "OK working c volt 2027-01-15 7"
+  })
+}
+
+test "REDO only brings deadlines forward, skips what was withdrawn, and can be repeated" {
+  with_lab(() => {
+    finish("ann", "volt", ["d", "c", "b", "a"])
+    stock(["INSTRUMENT a volt 2028-01-07", "INSTRUMENT b volt 2027-01-09"])
+    stock(["INSTRUMENT c volt 2028-01-07", "WITHDRAW c"])
+    for _ in 0..2 {
+      expect send("desk", "REDO volt 2027-01-07 2027-01-15") == "OK 3"
+    }
+
+    expect send("desk", "QUEUE") == """
+      OK 3 of 3
+      b volt 2027-01-09 2
+      a volt 2027-01-15 8
+      d volt 2027-01-15 8
+      """
+    expect send("desk", "TRACE volt 2") == "OK 2 of 4\nc ann 2027-01-07\nd ann 2027-01-07"
+  })
+}
+
+test "REDO goes by an instrument's latest job, and leaves one on its bench with its new standard" {
+  with_lab(() => {
+    finish("ann", "volt", ["a", "b"])
+    finish("ann", "ohm", ["a"])
+    stock(["INSTRUMENT b ohm 2027-06-01"])
+    expect send("ann", "NEXT") == "OK working b ohm 2027-06-01 145"
+    expect send("desk", "REDO volt 2027-01-01 2027-01-15") == "OK 1"
+    expect send("desk", "STANDARDS") == "OK 2 of 2\nvolt free\nohm out ann b"
+    expect send("ann", "PUTBACK b") == "OK holding ohm"
+    expect send("desk", "QUEUE") == "OK 1 of 1\nb ohm 2027-01-15 8"
+    expect send("desk", "TRACE volt") == "OK 1 of 1\nb ann 2027-01-07"
+  })
+}
+
+test "bad words are refused before an unknown standard, and an empty REDO still suspends" {
+  with_lab(() => {
+    for request in [
+      "SUSPEND amp",
+      "TRACE amp",
+      "CERTIFY amp 2027-02-28",
+      "REDO amp 2027-01-07 2027-01-15",
+    ] {
+      expect send("desk", request) == "ERR no_standard"
+    }
+
+    for request in [
+      "CERTIFY amp 2027-02-29",
+      "REDO volt 2027-01-07 soon",
+      "REDO amp x 2027-01-15",
+    ] {
+      expect send("desk", request) == "ERR bad_date"
+    }
+
+    for request in ["SUSPEND µV", "CERTIFY µV x", "TRACE µV x", "REDO µV x x"] {
+      expect send("desk", request) == "ERR bad_name"
+    }
+
+    stock(["INSTRUMENT meter volt 2027-01-10"])
+    expect send("ann", "NEXT") == "OK working meter volt 2027-01-10 3"
+    expect send("desk", "REDO volt 2027-01-07 2027-01-15") == "OK 0"
+    expect send("desk", "CERTIFICATES") == "OK 2 of 2\nvolt suspended - -\nohm fit - -"
+    expect send("bob", "DONE meter") == "ERR not_yours"
+    expect send("ann", "DONE meter") == "ERR unfit"
+    stock(["CERTIFY volt 2028-01-07"])
+    expect send("ann", "DONE meter") == "OK holding volt"
   })
 }
 

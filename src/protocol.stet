@@ -10,6 +10,7 @@ pub type Request =
   | withdraw(InstrumentName)
   | certify(StandardName, last_day: time.Date)
   | suspend(StandardName)
+  | redo(StandardName, since: time.Date, deadline: time.Date)
   | list_queue(skip: Size)
   | list_standards(skip: Size)
   | list_certificates(skip: Size)
@@ -27,6 +28,8 @@ pub fn parse(line: [u8]) -> Request {
     ["WITHDRAW", name] => :withdraw(parse_instrument(name))
     ["CERTIFY", name, last_day] => :certify(parse_standard(name), parse_date(last_day))
     ["SUSPEND", name] => :suspend(parse_standard(name))
+    ["REDO", name, since, deadline] =>
+      :redo(parse_standard(name), parse_date(since), parse_date(deadline))
     ["QUEUE"] => :list_queue(0)
     ["QUEUE", skip] => :list_queue(parse_skip(skip))
     ["STANDARDS"] => :list_standards(0)

@@ -20,6 +20,7 @@ pub type Command =
   | withdraw(InstrumentName)
   | certify(StandardName, last_day: time.Date)
   | suspend(StandardName)
+  | redo(StandardName, since: time.Date, deadline: time.Date)
 
 pub Command is Bytes
 
@@ -33,6 +34,9 @@ pub Entry is Bytes {
   // Before standards had dates, the log held just the commands.
   fn upgrade(take old: Command) -> Entry { Entry { command: old, today: none } }
 }
+
+// A technician's command is answered with their bench as it then is.
+pub type Answer = done | called_back(Size) | bench(Bench)
 
 pub type Query =
   | queue(skip: Size)
@@ -50,8 +54,7 @@ pub type Finding =
   | bench(Bench)
   | has_work(Bool)
 
-// A technician's command is answered with their bench as it then is, and the desk's with none.
-pub shared port Records = state_machine.Machine<Lab, Entry, Query, Bench?, Refusal, Finding>
+pub shared port Records = state_machine.Machine<Lab, Entry, Query, Answer, Refusal, Finding>
 
 // Loads the lab from `folder`, and takes commands for as long as `serve` runs.
 pub fn run(folder: Path, serve: concurrent fn() fails error.Error) {
@@ -68,7 +71,9 @@ pub fn run(folder: Path, serve: concurrent fn() fails error.Error) {
 }
 
 // When memory is short, only additions are refused, so that the queue can still be cleared.
-fn may_grow(entry: Entry) -> Bool { entry.command is :add_standard(_) | :add_instrument(_, _, _) }
+fn may_grow(entry: Entry) -> Bool {
+  entry.command is :add_standard(_) | :add_instrument(_, _, _) | :redo(_, _, _)
+}
 
 // Is woken after each command.
 pub fn changes() -> tasks.Notify { state_machine.on_change() }
@@ -78,8 +83,12 @@ pub fn changes() -> tasks.Notify { state_machine.on_change() }
 // The desk's commands have no sender.
 spec fn Command.sender(self) -> Technician? {
   match self {
-    :add_standard(_) | :add_instrument(_, _, _) | :withdraw(_) | :certify(_, _) | :suspend(_) =>
-      none
+    :add_standard(_)
+      | :add_instrument(_, _, _)
+      | :withdraw(_)
+      | :certify(_, _)
+      | :suspend(_)
+      | :redo(_, _, _) => none
     :hand_out(technician) | :report(technician, _) => technician
   }
 }
@@ -90,6 +99,7 @@ spec fn Command.is_allowed(self, state: Lab, today: Today) -> Bool {
     :add_instrument(name, standard, _) => state.accepts_instrument(name, standard)
     :withdraw(name) => state.accepts_withdrawal(name)
     :certify(standard, _) | :suspend(standard) => state.standards.has(standard)
+    :redo(standard, since, _) => state.accepts_redo(standard, since)
     :hand_out(technician) => state.is_idle(technician)
     :report(technician, :finished(name)) => state.accepts_done(technician, name, today)
     :report(technician, :put_back(name)) => state.has_on_bench(technician, name)
@@ -111,6 +121,8 @@ spec fn Command.was_carried_out(self, before: Lab, after: Lab, today: Today) -> 
     :certify(standard, last_day) =>
       after.fit_through.get(standard) == last_day and not after.suspended.has(standard)
     :suspend(standard) => after.suspended.has(standard)
+    :redo(standard, since, deadline) =>
+      after.suspended.has(standard) and after.has_called_back(before, standard, since, deadline)
     :hand_out(technician) => match after.bench(technician) {
       :working(given) => before.is_next(given, today)
       :idle => not before.has_work(today)
@@ -125,7 +137,7 @@ spec fn Command.was_carried_out(self, before: Lab, after: Lab, today: Today) -> 
   }
 }
 
-fn apply(edit state: Lab, command: Command, today: Today) -> Bench? {
+fn apply(edit state: Lab, command: Command, today: Today) -> Answer {
   // **A command is carried out if it's allowed, and otherwise changes nothing.**
   claim succeeds == command.is_allowed(old state, today)
   claim if succeeds {
@@ -136,9 +148,9 @@ fn apply(edit state: Lab, command: Command, today: Today) -> Bench? {
 
   // **A technician is answered with their own bench, and no other bench changes.**
   claim match command.sender() {
-    some(sender) =>
-      state.keeps_other_benches(old state, sender) and (fails or result == state.bench(sender))
-    none => state.loans == old state.loans and (fails or result is none)
+    some(sender) => state.keeps_other_benches(old state, sender)
+      and (fails or result == :bench(state.bench(sender)))
+    none => state.loans == old state.loans and (fails or result is not :bench(_))
   }
 
   // **A standard stays with its technician unless they sent its return.**
@@ -157,6 +169,7 @@ fn apply(edit state: Lab, command: Command, today: Today) -> Bench? {
     state.instruments.get(name) == (old state).instruments.get(name)
       or (command is :add_instrument(named, _, _) | :report(_, :finished(named)) and named == name)
       or command == :withdraw(name)
+      or (command is :redo(standard, since, _) and (old state).calls_back(name, standard, since))
   }
 
   // **Only CERTIFY changes a standard's date, or ends its suspension.**
@@ -164,7 +177,7 @@ fn apply(edit state: Lab, command: Command, today: Today) -> Bench? {
     (command is :certify(named, _) and named == standard)
       or (state.fit_through.get(standard) == (old state).fit_through.get(standard)
         and (state.suspended.has(standard) == (old state).suspended.has(standard)
-          or command == :suspend(standard)))
+          or (command is :suspend(target) | :redo(target, _, _) and target == standard)))
   }
 
   // **Nothing gets onto a bench, or is accepted as done, while its standard is unfit.**
@@ -183,27 +196,28 @@ fn apply(edit state: Lab, command: Command, today: Today) -> Bench? {
   match command {
     :add_standard(name) => {
       state.add_standard(name)
-      none
+      :done
     }
     :add_instrument(name, standard, deadline) => {
       state.add_instrument(name, standard, deadline)
-      none
+      :done
     }
     :withdraw(name) => {
       state.withdraw(name)
-      none
+      :done
     }
     :certify(standard, last_day) => {
       state.certify(standard, last_day)
-      none
+      :done
     }
     :suspend(standard) => {
       state.suspend(standard)
-      none
+      :done
     }
+    :redo(standard, since, deadline) => :called_back(state.redo(standard, since, deadline))
     :hand_out(technician) => {
       _ = state.hand_out(technician, today)
-      state.bench(technician)
+      :bench(state.bench(technician))
     }
     :report(technician, news) => {
       match news {
@@ -212,17 +226,17 @@ fn apply(edit state: Lab, command: Command, today: Today) -> Bench? {
         :returned(standard) => state.return_standard(technician, standard)
       }
 
-      state.bench(technician)
+      :bench(state.bench(technician))
     }
   }
 }
 
 // Returns once the command is on disk.
-fn execute(command: Command, today: Today = none) -> Bench? {
+fn execute(command: Command, today: Today = none) -> Answer {
   claim before state_machine.execute<Lab, Entry>(_, sent) { sent == Entry { command, today } }
   claim state_machine.execute.calls.size == 1
   claim if succeeds {
-    state_machine.execute<Lab, Entry, Query, Bench?> returned result
+    state_machine.execute<Lab, Entry, Query, Answer> returned result
   }
 
   state_machine.execute(Records, Entry { command, today })
@@ -263,24 +277,35 @@ pub fn suspend(standard: StandardName) {
   _ = execute(:suspend(standard))
 }
 
+// Returns how many instruments were called back.
+pub fn redo(standard: StandardName, since: time.Date, deadline: time.Date) -> Size {
+  claim before execute(command, _) { command == :redo(standard, since, deadline) }
+  claim execute.calls.size == 1
+  claim if succeeds { execute returned :called_back(result) }
+
+  :called_back(count) = execute(:redo(standard, since, deadline)) else panic("a REDO gets a count")
+  count
+}
+
 pub fn hand_out(technician: Technician, today: time.Date) -> Instrument? {
   claim before execute(command, day) { command == :hand_out(technician) and day == today }
   claim if succeeds {
     last execute returned answer and match answer {
-      some(:working(saved)) => result == saved
+      :bench(:working(saved)) => result == saved
       else => result is none
     }
   }
 
   answer = execute(:hand_out(technician), today)
-  if answer is some(:working(instrument)) { instrument } else { none }
+  if answer is :bench(:working(instrument)) { instrument } else { none }
 }
 
 pub fn report(technician: Technician, news: Report, today: time.Date) -> Bench {
   claim before execute(command, day) { command == :report(technician, news) and day == today }
-  claim if succeeds { last execute returned answer and answer == result }
+  claim if succeeds { last execute returned answer and answer == :bench(result) }
 
-  execute(:report(technician, news), today) else panic("a report has an answer")
+  :bench(saved) = execute(:report(technician, news), today) else panic("a report gets a bench")
+  saved
 }
 
 // ## Queries
@@ -303,7 +328,7 @@ fn find(state: Lab, query: Query) -> Finding {
 fn look_up(query: Query) -> Finding {
   claim before state_machine.look_up<Lab, Entry, Query>(_, sent) { sent == query }
   claim if succeeds {
-    state_machine.look_up<Lab, Entry, Query, Bench?, Refusal, Finding> returned result
+    state_machine.look_up<Lab, Entry, Query, Answer, Refusal, Finding> returned result
   }
 
   state_machine.look_up(Records, query)

@@ -125,6 +125,9 @@ fn respond(
   claim before records.withdraw(name) { request == :withdraw(name) }
   claim before records.certify(standard, last_day) { request == :certify(standard, last_day) }
   claim before records.suspend(standard) { request == :suspend(standard) }
+  claim before records.redo(standard, since, deadline) {
+    request == :redo(standard, since, deadline)
+  }
 
   // A session begins once HELLO has read the bench, and no request ends it.
   claim (session is none) == (old session is none and records.bench never returned _)
@@ -141,6 +144,7 @@ fn respond(
     :withdraw(_) => records.withdraw called
     :certify(_, _) => records.certify called
     :suspend(_) => records.suspend called
+    :redo(_, _, _) => records.redo called
     :next => (old session)?.bench != :idle or floor.wait_for_instrument called
     :report(_) => old session is none or records.report called
     :hello(_)
@@ -171,6 +175,7 @@ fn respond(
       :withdraw(_) => records.withdraw returned _
       :certify(_, _) => records.certify returned _
       :suspend(_) => records.suspend returned _
+      :redo(_, _, _) => last records.redo returned count and result == "OK {count}"
       :hello(technician) =>
         last records.bench(technician) returned saved and describes(result, saved)
       :next => last records.hand_out returned some(saved) and describes(result, :working(saved))
@@ -204,6 +209,7 @@ fn respond(
       records.suspend(standard)
       "OK"
     }
+    :redo(standard, since, deadline) => "OK {records.redo(standard, since, deadline)}"
     :list_queue(skip) => replies.queue(records.queue(skip), calendar.today(lab_zone))
     :list_standards(skip) => replies.standards(records.standards(skip))
     :list_certificates(skip) => {

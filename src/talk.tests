@@ -57,6 +57,7 @@ fn Day.run(edit self, step: Step, sender: Person?) -> Text {
   }
 
   @lab.run(step) catch reason { return "ERR {reason.name}" }
+  if step is :redo(reference, since, _) { return "OK {@lab.to_call_back(reference, since).size}" }
   if sender is some(person) { @bench(person) } else { "OK" }
 }
 
@@ -144,7 +145,7 @@ fn Day.choose(self, edit rng: random.Rng) -> Step {
   person = Person.all[rng.below(3)]
   reference = Reference.all[rng.below(3)]
   item = Item.all[rng.below(5)]
-  match rng.below(18) {
+  match rng.below(20) {
     0 => :add_standard(reference)
     1..=3 => :add_instrument(item, reference, rng.below(5) - 2)
     4 => :finish(person, item)
@@ -152,7 +153,8 @@ fn Day.choose(self, edit rng: random.Rng) -> Step {
     6 => :hand_out(person)
     7 => :withdraw(item)
     8 => :suspend(reference)
-    9..=10 => :certify(reference, rng.below(4) - 1)
+    9 => :redo(reference, rng.below(5) - 2, rng.below(5) - 2)
+    10..=12 => :certify(reference, rng.below(4) - 1)
     else => {
       if @lab.entries.first_where(entry => entry.holder == person) is some(held) {
         return if rng.below(3) == 0 {
