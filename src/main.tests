@@ -871,6 +871,40 @@ test "bad words are refused before an unknown standard, and an empty REDO still 
   })
 }
 
+test "when a REDO and a DONE come at once, the work is called back or refused, and never missed" {
+  with_lab(() => {
+    stock(["INSTRUMENT meter volt 2027-06-01"])
+    expect send("ann", "NEXT") == "OK working meter volt 2027-06-01 145"
+    (to_ann, to_desk) = simulate(
+      only: [],
+      () => tasks.all(
+        () => send("ann", "DONE meter"),
+        () => send("desk", "REDO volt 2027-01-07 2027-01-15"),
+      ),
+    )
+    if to_ann == "ERR unfit" {
+      expect to_desk == "OK 0"
+    } else {
+      expect to_ann == "OK holding volt" and to_desk == "OK 1"
+      expect send("desk", "QUEUE") == "OK 1 of 1\nmeter volt 2027-01-15 8"
+    }
+  })
+}
+
+test "what was withdrawn stays withdrawn through a restart and a REDO, until it's added again" {
+  with_lab(() => {
+    finish("ann", "volt", ["a"])
+    expect send("desk", "REDO volt 2027-01-07 2027-01-15\nWITHDRAW a") == "OK 1\nOK"
+    if each(true, false) { send_sigterm() } else { power_loss() }
+    start([])
+    expect send("later", "REDO volt 2027-01-07 2027-01-15\nQUEUE") == "OK 0\nOK 0 of 0"
+
+    expect send("later", "INSTRUMENT a ohm 2028-01-07") == "OK"
+    expect send("later", "REDO volt 2027-01-07 2027-01-15") == "OK 1"
+    expect send("later", "QUEUE") == "OK 1 of 1\na ohm 2027-01-15 8"
+  })
+}
+
 // ## Failures
 //
 // `simulate` runs a test many times, each with a different fault inside it: a crash, a power loss,
@@ -953,6 +987,43 @@ test "whatever fails, nobody is given work on a standard that was confirmed as u
     sign_in(["ann"])
     job = send("ann", "NEXT")
     expect job == "" or (job == "OK working meter volt 2027-01-10 3" and reply != "OK")
+  })
+}
+
+test "whatever fails, a REDO happens whole or not at all, and is kept once it's confirmed" {
+  with_lab(() => {
+    finish("ann", "volt", ["a", "b", "c"])
+    stock(["INSTRUMENT b ohm 2027-02-01", "INSTRUMENT other volt 2027-02-01"])
+    reply = simulate(() => send("desk", "REDO volt 2027-01-07 2027-01-15"))
+    settle(["desk"])
+    power_loss()
+    start([])
+
+    untouched = """
+      OK 2 of 2
+      b ohm 2027-02-01 25
+      other volt 2027-02-01 25
+      OK 2 of 2
+      volt fit - -
+      ohm fit - -
+      """
+    redone = """
+      OK 4 of 4
+      b ohm 2027-01-15 8
+      a volt 2027-01-15 8
+      c volt 2027-01-15 8
+      other volt 2027-02-01 25
+      OK 2 of 2
+      volt suspended - -
+      ohm fit - -
+      """
+    found = send("desk", "QUEUE\nCERTIFICATES")
+    match reply {
+      "OK 3" => expect found == redone
+      "ERR try_later" => expect found == untouched
+      "" | "ERR unsure" | "ERR stopping" => expect found == redone or found == untouched
+      else => panic("the desk was told {reply}")
+    }
   })
 }
 
