@@ -61,6 +61,7 @@ fn start(port: net.Port) -> exec.Child {
 
 fn fill(port: net.Port) {
   send_all(port, standard_count, number => "STANDARD {name("s", number)}")
+  send_all(port, standard_count, number => "CERTIFY {name("s", number)} 9999-12-31")
   send_all(port, instrument_count, add_instrument)
 
   var desk = connect(port)
@@ -75,6 +76,8 @@ fn fill(port: net.Port) {
   check(desk.ask(add_instrument(0)), "OK")
 
   check(desk.ask("STANDARDS 9000"), "OK 1000 of 10000")
+  for _ in 0..1_000 { check(desk.receive(), "s") }
+  check(desk.ask("CERTIFICATES 9000"), "OK 1000 of 10000")
   for _ in 0..1_000 { check(desk.receive(), "s") }
   check(desk.ask("QUEUE 99000"), "OK 1000 of 100000")
   for number in reverse 0..1_000 { check(desk.receive(), name("i", number)) }
@@ -101,6 +104,27 @@ fn finish(port: net.Port) {
   })
 }
 
+// Fills the lab again, so that calling back the first job is refused until there's room for it.
+fn redo(port: net.Port) {
+  instrument = name("i", instrument_count - 1)
+  standard = name("s", standard_count - 1)
+  var desk = connect(port)
+  check(desk.ask("TRACE {standard}"), "OK 1 of 1")
+  check(desk.receive(), "{instrument} {name("t", 0)} ")
+
+  for i in 0..technician_count {
+    check(desk.ask("INSTRUMENT x{i} {standard} 2027-01-07"), "OK")
+  }
+
+  request = "REDO {standard} 2000-01-01 2027-01-15"
+  check(desk.ask(request), "ERR full")
+  check(desk.ask("WITHDRAW x0"), "OK")
+  check(desk.ask(request), "OK 1")
+
+  check(desk.ask("WITHDRAW {instrument}"), "OK")
+  for i in 1..technician_count { check(desk.ask("WITHDRAW x{i}"), "OK") }
+}
+
 fn stop(take server: exec.Child) {
   if exec.stop(server, :term, 30s) is not :exited(0) { panic("the server didn't stop cleanly") }
 }
@@ -117,6 +141,7 @@ fn main() {
   stop(second)
 
   third = start(port)
+  redo(port)
   var desk = connect(port)
   check(desk.ask("QUEUE 100000"), "OK 0 of {instrument_count - technician_count}")
   send_all(port, instrument_count - technician_count, number => "WITHDRAW {name("i", number)}")

@@ -1,0 +1,96 @@
+#!/usr/bin/env python3
+"""Fills the history of jobs with the longest names, and calls back as many as the lab can hold,
+through a kill and a clean stop. It prints how long each part takes.
+
+    stet build && slow/full_history.py tmp/main
+
+Each job takes four saved commands, so this runs for a few minutes.
+"""
+import socket
+import subprocess
+import sys
+import tempfile
+import time
+
+MAX_JOBS = 200_000
+MAX_INSTRUMENTS = 100_000
+BATCH = 50  # jobs that are sent before their replies are read
+VOLT, OHM, ANN = (letter * 64 for letter in "voa")
+DATES = "2000-01-01 2027-01-15"
+
+
+def name(number):
+    return f"i{number:063}"
+
+
+class Server:
+    def __init__(self, folder):
+        with socket.create_server(("127.0.0.1", 0)) as probe:
+            port = probe.getsockname()[1]
+        began = time.monotonic()
+        command = [sys.argv[1], "--listen", f"127.0.0.1:{port}", "--data", folder]
+        self.process = subprocess.Popen(command, stdout=subprocess.PIPE)
+        assert self.process.stdout.readline(), "the server didn't start"
+        print(f"{time.monotonic() - began:7.2f} s  starting")
+        self.socket = socket.create_connection(("127.0.0.1", port), timeout=60)
+        self.lines = self.socket.makefile("r")
+
+    def __enter__(self):
+        return self
+
+    def __exit__(self, *_):
+        self.process.kill()
+        self.process.wait()
+
+    def expect(self, reply):
+        line = self.lines.readline()
+        assert f"{line.strip()} ".startswith(f"{reply} "), f"expected {reply}, but got {line}"
+
+    def ask(self, request, reply, rows=()):
+        began = time.monotonic()
+        self.socket.sendall(f"{request}\n".encode())
+        for line in [reply, *rows]:
+            self.expect(line)
+        print(f"{time.monotonic() - began:7.2f} s  {request.split()[0]}: {reply}")
+
+    def do_jobs(self, numbers, standard):
+        began = time.monotonic()
+        for at in range(0, len(numbers), BATCH):
+            batch = [name(number) for number in numbers[at:at + BATCH]]
+            job = f"INSTRUMENT {{0}} {standard} 2027-01-07\nNEXT\nDONE {{0}}\nRETURN {standard}\n"
+            self.socket.sendall("".join(map(job.format, batch)).encode())
+            for instrument in batch:
+                for reply in ["OK", f"OK working {instrument}", "OK holding", "OK idle"]:
+                    self.expect(reply)
+        print(f"{time.monotonic() - began:7.2f} s  {len(numbers)} jobs")
+
+
+with tempfile.TemporaryDirectory() as parent:
+    folder = f"{parent}/data"
+    dropped = 1_000
+    first_on_ohm = MAX_JOBS + dropped - MAX_INSTRUMENTS
+    with Server(folder) as server:
+        server.ask(f"STANDARD {VOLT}", "OK")
+        server.ask(f"STANDARD {OHM}", "OK")
+        server.ask(f"HELLO {ANN}", "OK idle")
+        server.do_jobs(range(first_on_ohm), VOLT)
+        server.do_jobs(range(first_on_ohm, MAX_JOBS), OHM)
+        server.ask(f"REDO {VOLT} {DATES}", "ERR full")
+        server.do_jobs(range(MAX_JOBS, MAX_JOBS + dropped), OHM)
+        server.ask(f"REDO {VOLT} {DATES}", "ERR too_old")
+        server.ask(f"TRACE {VOLT} 99999", "OK 1 of 100000", [f"{name(dropped)} {ANN}"])
+        server.ask(f"REDO {OHM} {DATES}", "OK 100000")
+
+    with Server(folder) as server:  # The last one was killed.
+        oldest_first = [name(first_on_ohm + i) for i in range(1_000)]
+        server.ask("QUEUE", "OK 1000 of 100000", oldest_first)
+        server.ask(f"REDO {OHM} {DATES}", "OK 100000")
+        server.process.terminate()
+        assert server.process.wait(60) == 0, "the server didn't stop cleanly"
+
+    with Server(folder) as server:
+        server.ask("CERTIFICATES", "OK 2 of 2", [f"{VOLT} fit", f"{OHM} suspended"])
+        server.ask(f"TRACE {OHM} 99000", "OK 1000 of 100000", reversed(oldest_first))
+        server.ask(f"REDO {VOLT} {DATES}", "ERR too_old")
+
+print("passed")
