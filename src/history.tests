@@ -1,7 +1,7 @@
 fn day(number: Int) -> time.Date { time.Date.of(2027, 1, number) else panic("not a date") }
 
 fn History.names_on(self, standard: StandardName) -> List<Text> {
-  @jobs_on(standard).map(job => Text(job.instrument))
+  @jobs_where(job => job.standard == standard).map(job => Text(job.instrument))
 }
 
 test "a job that replaces another takes no room, and the oldest makes room for a new one" {

@@ -114,11 +114,15 @@ pub type Lab {
   claim every method except [certify] { identical(@fit_through, old @fit_through) }
   claim every method except [certify, suspend, redo] { identical(@suspended, old @suspended) }
 
+  // **Only finishing an instrument changes which jobs are remembered.**
+  claim every method except [finish, withdraw] { identical(@history, old @history) }
+
 pub Lab is Bytes
 
 pub fn Lab.new() -> Lab {
   claim result.standards.is_empty() and result.instruments.is_empty() and result.loans.is_empty()
   claim result.fit_through.is_empty() and result.suspended.is_empty()
+  claim result.history.jobs.is_empty() and result.history.dropped_through.is_empty()
 
   Lab {}
 }
@@ -176,6 +180,11 @@ pub fn Lab.add_instrument(
   @arrivals += 1
 }
 
+// It isn't on record, and no REDO would bring it back.
+pub spec fn Lab.is_gone(self, name: InstrumentName) -> Bool {
+  not @instruments.has(name) and (not @history.jobs.has(name) or @history.withdrawn.has(name))
+}
+
 // Takes an instrument that isn't on a bench off the records, even if its standard is out.
 pub fn Lab.withdraw(edit self, name: InstrumentName) {
   claim succeeds == (old self).accepts_withdrawal(name)
@@ -186,6 +195,12 @@ pub fn Lab.withdraw(edit self, name: InstrumentName) {
 
   // **Withdrawing never takes anything off a bench.**
   claim identical(@loans, old @loans)
+  claim identical(@history.jobs, old @history.jobs)
+  claim identical(@history.dropped_through, old @history.dropped_through)
+  claim if succeeds { @is_gone(name) }
+  claim every other: InstrumentName {
+    other == name or @is_gone(other) == (old self).is_gone(other)
+  }
 
   instrument = @instruments.get(name) else fail Refusal.no_instrument
   if @loans.get(instrument.standard)?.instrument == name { fail Refusal.on_bench }
@@ -408,6 +423,15 @@ pub fn Lab.finish(edit self, technician: Technician, name: InstrumentName, today
     other == name or @instruments.get(other) == (old @instruments).get(other)
   }
 
+  // **The job is remembered, and no other is forgotten unless it's the oldest of 200,000.**
+  claim if succeeds and today is some(date) {
+    @history.ends_with(name, (old @instruments)[name].standard, technician, date)
+      and @history.keeps_other_jobs(old @history, name, 200_000)
+      and @history.tracks_drops(old @history)
+  } else {
+    identical(@history, old @history)
+  }
+
   standard = @standard_in_use(technician, name)
   if @fitness(standard, today) is not :fit { fail Refusal.unfit }
   @put_back(technician, name)
@@ -444,6 +468,10 @@ pub spec fn Lab.calls_back(
     and (@instruments.has(name) or not @history.withdrawn.has(name))
 }
 
+pub spec fn Lab.count_called_back(self, standard: StandardName, since: time.Date) -> Int {
+  @history.jobs.values().count(job => @calls_back(job.instrument, standard, since))
+}
+
 pub spec fn Lab.accepts_redo(self, standard: StandardName, since: time.Date) -> Bool {
   additions = @history.jobs.values().count(
     job => @calls_back(job.instrument, standard, since) and not @instruments.has(job.instrument)
@@ -471,6 +499,21 @@ pub spec fn Lab.has_called_back(
   }
 }
 
+// Of two instruments that have arrived since `before`, the one with the older job arrived first.
+spec fn Lab.has_added_oldest_first(self, before: Lab) -> Bool {
+  every name, added in @instruments {
+    every other_name, other in @instruments {
+      if added.arrival >= before.arrivals
+          and other.arrival >= before.arrivals
+          and before.history.jobs.get(name) is some(job)
+          and before.history.jobs.get(other_name) is some(other_job)
+          and job.number < other_job.number {
+        added.arrival < other.arrival
+      }
+    }
+  }
+}
+
 // Suspends a standard, and calls back what it was used on from `since`. Returns how many that is.
 pub fn Lab.redo(edit self, standard: StandardName, since: time.Date, deadline: time.Date) -> Size {
   claim succeeds == (old self).accepts_redo(standard, since)
@@ -480,17 +523,50 @@ pub fn Lab.redo(edit self, standard: StandardName, since: time.Date, deadline: t
   }
 
   claim @keeps_other_certificates(old self, standard)
+  claim if succeeds { result == (old self).count_called_back(standard, since) }
+
+  // **One that was on record stays as it was, but for a deadline that's brought forward.**
+  claim every name, was in old @instruments {
+    @instruments.get(name) == was
+      or (deadline < was.deadline and @instruments.get(name) == Instrument { ..was, deadline })
+  }
+
+  // **The others get that standard and deadline, and rank as newly added, oldest job first.**
+  claim every name, added in @instruments {
+    (old @instruments).has(name)
+      or (added.standard == standard
+        and added.deadline == deadline
+        and added.arrival >= old @arrivals)
+  }
+
+  claim @has_added_oldest_first(old self)
 
   if not @standards.has(standard) { fail Refusal.no_standard }
   if @history.has_dropped(standard, since) { fail Refusal.too_old }
 
-  jobs = @history.jobs_on(standard)
-    .filter(job => since <= job.date and not @is_withdrawn(job.instrument))
-  additions = jobs.count(job => not @instruments.has(job.instrument))
+  additions = @history.jobs.count(
+    (name, job) => @needs_redoing(job, standard, since) and not @instruments.has(name)
+  )
   if additions > max_instruments - @instruments.size { fail Refusal.full }
 
+  jobs = @history.jobs_where(job => @needs_redoing(job, standard, since))
   @suspended.add(standard)
-  for job in jobs {
+  for at, job in jobs {
+    invariant every done in jobs[..at] {
+      @instruments.get(done.instrument) is some(due) and due.deadline <= deadline
+    }
+
+    invariant every other: InstrumentName {
+      (old self).calls_back(other, standard, since)
+        or @instruments.get(other) == (old @instruments).get(other)
+    }
+
+    invariant every other, added in @instruments {
+      added.arrival < old @arrivals or any done in jobs[..at] { done.instrument == other }
+    }
+
+    invariant @has_added_oldest_first(old self)
+
     name = job.instrument
     if edit @instruments.get(name) is some(instrument) {
       if deadline < instrument.deadline { instrument.deadline = deadline }
@@ -503,9 +579,10 @@ pub fn Lab.redo(edit self, standard: StandardName, since: time.Date, deadline: t
   jobs.size
 }
 
-// It was withdrawn after its remembered job, and hasn't been added again.
-fn Lab.is_withdrawn(self, name: InstrumentName) -> Bool {
-  @history.withdrawn.has(name) and not @instruments.has(name)
+fn Lab.needs_redoing(self, job: Job, standard: StandardName, since: time.Date) -> Bool {
+  if job.standard != standard or job.date < since { return false }
+  is_withdrawn = @history.withdrawn.has(job.instrument) and not @instruments.has(job.instrument)
+  not is_withdrawn
 }
 
 // ## Listings
@@ -568,7 +645,7 @@ pub fn Lab.certificates(self, skip: Size, today: time.Date) -> Page<Certificate>
 // The remembered jobs on a standard, newest first, or none if there's no such standard.
 pub fn Lab.trace(self, standard: StandardName, skip: Size) -> Page<Job>? {
   if not @standards.has(standard) { return none }
-  var jobs = @history.jobs_on(standard)
+  var jobs = @history.jobs_where(job => job.standard == standard)
   jobs.reverse()
   page_of(jobs, skip)
 }

@@ -172,6 +172,24 @@ fn apply(edit state: Lab, command: Command, today: Today) -> Answer {
       or (command is :redo(standard, since, _) and (old state).calls_back(name, standard, since))
   }
 
+  // **An accepted DONE is remembered, and no other command changes which jobs are.**
+  claim if succeeds and command is :report(technician, :finished(name)) and today is some(date) {
+    state.history.ends_with(name, (old state).instruments[name].standard, technician, date)
+  } else {
+    state.history.jobs == old state.history.jobs
+  }
+
+  claim if succeeds and command is :redo(standard, since, _) {
+    result is :called_back(count) and count == (old state).count_called_back(standard, since)
+  }
+
+  // **What's withdrawn stays off the records until the desk adds it again,** whatever is redone.
+  claim every name: InstrumentName {
+    if (old state).is_gone(name) or (succeeds and command == :withdraw(name)) {
+      state.is_gone(name) or (command is :add_instrument(named, _, _) and named == name)
+    }
+  }
+
   // **Only CERTIFY changes a standard's date, or ends its suspension.**
   claim every standard: StandardName {
     (command is :certify(named, _) and named == standard)
