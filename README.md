@@ -1,11 +1,11 @@
 # Calibration Bench Dispatcher
-A TCP server that hands a calibration lab's instruments to its bench technicians. Technicians wait first come, first served. Each gets the instrument with the earliest recall deadline whose reference standard is free, and that standard is theirs until they return it.
+A TCP server that hands a calibration lab's instruments to its bench technicians. Technicians wait first come, first served. Each gets the instrument with the earliest recall deadline whose reference standard is free and fit, and that standard is theirs until they return it.
 
 ## Running it
     stet release
     out/main --listen 127.0.0.1:7000 --data data
 
-The lab's records are kept in the `--data` folder. Days are counted in the machine's time zone, or the one in `TZ`. There are no passwords and no encryption, so listen only where everyone is trusted. Stop it with SIGTERM before you upgrade, since a new build won't start on the log that a killed one left. If it was killed, start the old build and stop it properly, or start the new one once with `DATA_NEW_RULES=1`, which runs that log by the new build's rules.
+The lab's records are kept in the `--data` folder. Days are counted in the machine's time zone, or the one in `TZ`. There are no passwords and no encryption, so listen only where everyone is trusted. Stop it with SIGTERM before you upgrade, since a new build won't start on the log that a killed one left. If it was killed, start the old build and stop it properly, or start the new one once with `DATA_NEW_RULES=1`, which runs that log by the new build's rules. Records from before `CERTIFY` existed open with every standard fit and undated, and no jobs. That build can't read them afterwards, so copy the folder first if you may want to go back.
 
 ## The protocol
 A request is one line of words, so `nc 127.0.0.1 7000` will do as a client. A line with no words is ignored, and any other line that isn't a request closes the connection. On 2027-01-07:
@@ -22,8 +22,13 @@ A request is one line of words, so `nc 127.0.0.1 7000` will do as a client. A li
 | `STANDARD name` | Add a standard, up to 10,000 |
 | `INSTRUMENT name standard yyyy-mm-dd` | Add an instrument, up to 100,000 that aren't finished or withdrawn |
 | `WITHDRAW instrument` | Take an instrument off the records, unless it's on a bench. To correct a deadline, withdraw it and add it again |
+| `CERTIFY standard yyyy-mm-dd` | Make a standard fit through that day, which may be past. It replaces the old date, and ends a suspension |
+| `SUSPEND standard` | Take a standard out of service until the next `CERTIFY` |
+| `REDO standard since deadline` | Suspend a standard, and call back the work done on it on or after the date `since`. The answer is `OK n`, for all that it called back, changed or not |
 | `QUEUE [skip]` | List the instruments that aren't on a bench, most urgent first, as `name standard deadline days` |
 | `STANDARDS [skip]` | List the standards, as `name free` or `name out technician [instrument]` |
+| `CERTIFICATES [skip]` | List the standards, earliest date first, as `name state date days`. The state is `suspended`, or else `lapsed` or `fit`. Those with no date come last, and show `- -` |
+| `TRACE standard [skip]` | List the remembered jobs on a standard, newest first, as `instrument technician date` |
 | `WAITING` | Count the technicians in line, as `OK n` |
 
 A listing is `OK n of total` and then n lines, 1,000 at most. Paging can skip a row when the queue changes between pages. A name is 1 to 64 characters of printable ASCII, with no spaces.
@@ -51,13 +56,25 @@ A refusal is `ERR reason`, and changes nothing. src/refusal.stet explains the re
 - `unsure`: the change may or may not have been saved, and the connection is closed. Check with `HELLO` or a listing, as you would after getting no reply.
 - `stopping`: the server is shutting down.
 
+### When a standard can't be trusted
+A standard lapses the day after its date, and one with no date never does. While it's lapsed or suspended, its instruments stay in the queue but are passed over, and `DONE` gets `ERR unfit`. The technician can put the instrument back and return the standard, or keep both until the next `CERTIFY`.
+
+The lab remembers each instrument's latest job: its standard, its technician and the day of its `DONE`. `REDO` goes by those jobs, and skips an instrument that was withdrawn and not added again.
+- One that isn't on record is added with that standard and deadline, oldest job first. If that would pass the limit of 100,000, the answer is `ERR full`.
+- One that's on record, even on a bench, takes the deadline if it's earlier than its own, and is otherwise left as it is.
+
+**Only the newest 200,000 jobs are remembered.** If one on that standard from `since` or later was dropped to make room, `REDO` gets `ERR too_old`, and `TRACE` no longer shows it. A refused `REDO` doesn't suspend, so send `SUSPEND` too. Work from before the server had `TRACE` was never remembered, and no error says so.
+
 ## What's proved
-**The records** (src/lab.stet, src/calendar.stet and `apply` in src/records.stet)
+**The records** (src/lab.stet, src/history.stet, src/calendar.stet and `apply` in src/records.stet)
 - No instrument is on two benches, and one that's on a bench has its own standard there with it. It stays there until that technician reports it done or puts it back.
 - An instrument is handed out only if its standard is free, and that standard is then reserved until the same technician returns it.
-- No instrument with a free standard is passed over for one with a later deadline, or for one with the same deadline that was added later. An idle technician whose turn comes gets nothing only if every instrument's standard is out.
+- No instrument is handed out, or accepted as done, if its standard is suspended, or has lapsed by the date that the command carries. A standard's date changes, and its suspension ends, only by `CERTIFY`.
+- No instrument whose standard is free and fit is passed over for one with a later deadline, or for one with the same deadline that was added later. An idle technician whose turn comes gets nothing only if every instrument's standard is out or unfit.
 - A standard stays on record for good, and an instrument until the technician who has it reports it done, or the desk withdraws it.
-- An instrument can be withdrawn exactly when it's on record and not on a bench. It then isn't handed out unless it's added again, and no bench, standard or other instrument changes.
+- An instrument can be withdrawn exactly when it's on record and not on a bench. It then isn't handed out unless the desk adds it again, which no `REDO` does, and no bench, standard or other instrument changes.
+- An accepted `DONE` becomes its instrument's job, and the newest. Another job is forgotten only if it's the oldest of 200,000, and a `REDO` that would have needed it is then refused.
+- A `REDO` is refused only for an unknown standard, a dropped job or lack of room. Otherwise it suspends the standard, every instrument that it should call back is on record and due by the deadline, and no other changes. One that was on record changes only by getting an earlier deadline, and the rest rank as newly added, oldest job first. Its count is exact.
 - Each command is carried out exactly when the lab's rules allow it, and otherwise changes nothing. It touches no other technician's bench. The desk may add any new name within the limits, if an instrument's standard is on record.
 - The count of days is the difference between two calendar dates, is negative exactly when the deadline is the earlier one, and is lower for an earlier deadline.
 - A page of the queue is in order, and has only instruments that aren't on a bench. If the queue fits on one page, none is missing.
@@ -68,22 +85,25 @@ A refusal is `ERR reason`, and changes nothing. src/refusal.stet explains the re
 
 **A request** (src/talk.stet)
 - A request makes no change to the records but the one that it asks for, and a connection only acts as the technician who signed in on it.
+- A report carries a date that was read during that request, and a hand-out one that was read on that turn, however long the wait was.
 - A change is only answered with `OK` once it's saved. A technician is then told the bench that was saved, with the instrument's own name, standard and deadline.
 
 These proofs begin once a request is parsed, and stop at Stet's libraries. They take it that server/state_machine runs `apply` on each command, saves it and gives back its answer.
 
 ## What's checked at run time
-- A saved lab is checked as it's loaded: no instrument is on two benches or without its standard, and every standard that it names is on record.
+- A saved lab is checked as it's loaded: no instrument is on two benches or without its standard, and the standard of every instrument and bench is on record. Its jobs have to agree with their index.
 - Each name is checked as it's read.
 
 ## What's only tested
-- That a technician joins the line as soon as `NEXT` is read, is woken when it's their turn and there's work, and leaves it on hanging up.
-- That a technician who misses out to a withdrawal goes on waiting, in the same place.
+- That a technician joins the line as soon as `NEXT` is read, is woken when it's their turn and there's work, even by `CERTIFY` or a clock that's set back, and leaves it on hanging up.
+- That a technician who misses out to a withdrawal or a suspension goes on waiting, in the same place.
 - That a name is free again once its connection ends.
-- That confirmed changes, including withdrawals, survive hang-ups, crashes, power failures and a bad disk.
+- That confirmed changes, including withdrawals, suspensions and jobs, survive hang-ups, crashes, power failures and a bad disk, and that none of those leaves half of a `REDO`.
+- That a snapshot and a log from before `CERTIFY` existed still open.
 - That every request gets a reply, that an `ERR` gives the right reason, and that nothing has changed unless it's `ERR unsure`.
-- What the desk is shown: the text of the listings, their totals, which instruments are on each page of a longer queue, the list of standards and the count of those waiting.
+- What the desk is shown: the text of the listings, their totals, which instruments are on each page of a longer queue, the lists of standards, certificates and jobs, and the count of those waiting.
 - Parsing, ignoring lines with no words, and today's date in the lab's time zone.
-- The parts together: src/talk.tests compares the server's replies with a plain model's, through hang-ups and restarts.
+- The parts together: src/talk.tests compares the server's replies with a plain model's, through hang-ups, restarts and changes of date.
 - The largest lab, which test/run.stet puts through the built server.
+- A full history on the built server, which needs about 500 MB of memory with the longest names. This takes a few minutes, so run it by hand: `stet build && slow/full_history.py tmp/main`.
 - That a technician whose computer has died can sign in again. This takes four minutes, so run it by hand: `stet build && slow/dead_technicians.py tmp/main`.
