@@ -1,12 +1,14 @@
 # Notes
 
 ## Open questions
-None.
+The ticket for `MORE` doesn't mention rules 1 and 2 below, so they still hold for it. Both make a batch end early, and the owner may want to relax either.
+- **May `MORE` pass technicians who are waiting?** For now it gives nothing while anyone is in line, or a batch could keep them waiting for as long as it lasts. So it's of no use while the lab has more technicians than work that can be done.
+- **May `MORE` pass over a more urgent instrument that needs another standard?** For now it gives nothing if one with an earlier deadline can be done, or a batch that's due next year could keep an overdue instrument waiting.
 
 ## What must always hold
 1. Nobody who began waiting after me gets an instrument before I do.
 2. The instrument that I'm given has the earliest recall deadline of those that can be done, and I'm not left waiting while one can be.
-3. I'm never given an instrument whose standard is out, and my standard stays mine until I return it.
+3. I'm never given an instrument whose standard is out on another bench, and my standard stays mine until I return it.
 4. An instrument is never held by two technicians at once, and mine stays on my bench until I report it done or put it back.
 5. Days until a deadline are counted by the calendar, so an overdue instrument has a negative count and ranks first.
 6. Nothing that the server has confirmed is lost, through a hang-up, a restart or a power failure.
@@ -15,11 +17,14 @@ None.
 9. While I'm connected, nobody else can sign in under my name.
 10. No instrument is handed out, or accepted as done, while its standard is lapsed or suspended, even if I began waiting the day before.
 11. A `REDO` happens whole or not at all, even through a power failure. Once it's confirmed, every instrument that it should call back is on record and due by that deadline, and no other has changed.
+12. Whatever `MORE` answers, I still have my standard, and I'm never given an instrument that needs a different one.
+13. An instrument that `MORE` has confirmed is still on my bench after a hang-up, a restart or a power failure.
 
 ## Other rules
-- Instruments with the same deadline go out in the order that they were added, and one that's put back keeps its rank.
+- Instruments with the same deadline go out in the order that they were added, and one that's put back keeps its rank. But `MORE` passes over one with the same deadline that needs another standard.
 - A technician returns their standard before waiting again, and joins the back of the line.
 - A technician begins waiting when their whole `NEXT` line is read and their earlier replies have been sent, so one who has stopped reading doesn't hold up the line. Hanging up, closing the sending side or a restart ends the wait, and the next one starts at the back.
+- `MORE` goes by who is in line when it's read, which includes someone whose own instrument is still being saved. It takes no place in line.
 - The line's order may stay in src/line.stet, and not in server/waiters.
 - A full disk pauses the line, and nobody loses their place.
 - An instrument is assigned once that's saved, even if the reply never arrives. `HELLO` shows it.
