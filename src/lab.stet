@@ -98,7 +98,7 @@ pub type Lab {
   }
 
   // **Nothing gets onto a bench unless it's handed out.**
-  claim every method except [hand_out] {
+  claim every method except [hand_out, hand_out_more] {
     every standard, loan in @loans {
       (old @loans).has(standard) and (loan.instrument is none or (old @loans).get(standard) == loan)
     }
@@ -447,10 +447,44 @@ pub fn Lab.return_standard(edit self, technician: Technician, standard: Standard
     other == standard or @loans.get(other) == (old @loans).get(other)
   }
 
+  @check_holding(technician, standard)
+  @loans.swap_remove(standard)
+}
+
+// Refuses unless the technician has that standard, and no instrument.
+fn Lab.check_holding(self, technician: Technician, standard: StandardName) {
   loan = @loans.get(standard) else fail Refusal.not_yours
   if loan.technician != technician { fail Refusal.not_yours }
   if loan.instrument is not none { fail Refusal.unfinished }
-  @loans.swap_remove(standard)
+}
+
+// ## Keeping a standard for the next instrument
+
+fn Lab.first_needing(self, standard: StandardName) -> Instrument? {
+  var best: Instrument? = none
+  for _, instrument in @instruments {
+    if instrument.standard != standard { continue }
+    if best is some(rival) and rival.rank() <= instrument.rank() { continue }
+    best = instrument
+  }
+
+  best
+}
+
+// Gives a technician the first instrument that needs the standard they hold. It gives nothing if
+// the standard is unfit, or if that would pass a waiting technician or an earlier deadline.
+pub fn Lab.hand_out_more(
+  edit self,
+  technician: Technician,
+  standard: StandardName,
+  is_anyone_waiting: Bool,
+  today: Today,
+) {
+  @check_holding(technician, standard)
+  if is_anyone_waiting or @fitness(standard, today) is not :fit { return }
+  instrument = @first_needing(standard) else return
+  if @most_urgent(today) is some(rival) and rival.deadline < instrument.deadline { return }
+  @loans[standard] = Loan { technician, instrument: instrument.name }
 }
 
 // ## Redoing work

@@ -71,6 +71,44 @@ test "a standard is fit through its date, and a suspension outlasts any date" {
   expect lab.fitness("volt", date("2027-01-07")) is :lapsed
 }
 
+// ## Keeping a standard
+
+// Ann holds volt, and has put back its only instrument, which is due on 2027-01-10. The box needs
+// ohm, and was added first.
+fn lab_with_box(due: Str) -> Lab {
+  var lab = Lab.new()
+  lab.add_standard("volt")
+  lab.add_standard("ohm")
+  lab.add_instrument("box", "ohm", date(due))
+  lab.add_instrument("meter", "volt", date("2027-01-10"))
+  lab.loans["volt"] = Loan { technician: "ann", instrument: none }
+  lab
+}
+
+fn Lab.ask_for_more(edit self) -> Text {
+  @hand_out_more("ann", "volt", false, date("2027-01-07"))
+  contents(@bench("ann"))
+}
+
+test "MORE passes over another standard's instrument that's due the same day or later" {
+  var lab = lab_with_box(each("2027-01-10", "2027-01-11", "9999-12-31"))
+  expect lab.ask_for_more() == "meter and volt"
+}
+
+test "MORE gives way to an earlier deadline, but only while that instrument can be done" {
+  var lab = lab_with_box(each("2027-01-09", "2026-01-07"))
+  expect lab.ask_for_more() == "volt"
+
+  match each(0..4) {
+    0 => lab.suspend("ohm")
+    1 => lab.certify("ohm", date("2027-01-06"))
+    2 => lab.withdraw("box")
+    else => expect lab.hand_out("bob", date("2027-01-07"))?.name == "box"
+  }
+
+  expect lab.ask_for_more() == "meter and volt"
+}
+
 // ## Redoing work
 
 // Ann does an instrument that's added for her.
@@ -125,7 +163,7 @@ fn day(offset: Int) -> time.Date {
   date("2027-01-01").plus_days(offset) else panic("the offset is small")
 }
 
-fn Lab.run(edit self, step: Step, today: time.Date) {
+fn Lab.run(edit self, step: Step, today: time.Date, is_anyone_waiting: Bool) {
   match step {
     :add_standard(reference) => @add_standard(StandardName(reference.name))
     :add_instrument(item, needs, deadline) =>
@@ -136,6 +174,12 @@ fn Lab.run(edit self, step: Step, today: time.Date) {
       _ = @redo(StandardName(reference.name), day(since), day(deadline))
     :withdraw(item) => @withdraw(InstrumentName(item.name))
     :hand_out(person) => _ = @hand_out(Technician(person.name), today)
+    :more(person, reference) => @hand_out_more(
+      Technician(person.name),
+      StandardName(reference.name),
+      is_anyone_waiting,
+      today,
+    )
     :finish(person, item) => @finish(Technician(person.name), InstrumentName(item.name), today)
     :put_back(person, item) => @put_back(Technician(person.name), InstrumentName(item.name))
     :return_standard(person, reference) =>
@@ -158,7 +202,8 @@ fn refusal_of(action: fn() fails Refusal) -> Refusal? {
 
 fn take_step(edit lab: Lab, edit model: Model, step: Step) {
   today = day(model.today)
-  expect refusal_of(() => lab.run(step, today)) == refusal_of(() => model.run(step))
+  expect refusal_of(() => lab.run(step, today, model.is_anyone_waiting))
+    == refusal_of(() => model.run(step))
   expect lab.has_work(today) == (model.next() is not none)
   expect lab.queue(0).rows.map(row => "{row.name} {row.standard} {row.deadline}")
     == model.queue().map(entry => "{entry.item.name} {entry.needs.name} {day(entry.deadline)}")
@@ -173,10 +218,11 @@ fn take_step(edit lab: Lab, edit model: Model, step: Step) {
   }
 }
 
-test "the lab agrees with the model, from empty" (steps: List<(Offset, Step)>) {
+test "the lab agrees with the model, from empty" (steps: List<(Offset, Bool, Step)>) {
   var lab = Lab.new(), model = Model {}
-  for (today, step) in steps {
+  for (today, is_anyone_waiting, step) in steps {
     model.today = today
+    model.is_anyone_waiting = is_anyone_waiting
     take_step(edit lab, edit model, step)
   }
 }
@@ -186,10 +232,11 @@ test "the lab agrees with the model over a long run, as the date moves either wa
   var lab = Lab.new(), model = Model {}, rng = random.new(seed)
   for _ in 0..500 {
     if rng.below(20) == 0 { model.today = rng.below(5) - 2 }
+    model.is_anyone_waiting = rng.below(4) == 0
     person = Person.all[rng.below(3)]
     reference = Reference.all[rng.below(3)]
     item = Item.all[rng.below(5)]
-    step: Step = match rng.below(10) {
+    step: Step = match rng.below(11) {
       0 => :add_standard(reference)
       1 => :add_instrument(item, reference, rng.below(5) - 2)
       2 => :hand_out(person)
@@ -203,6 +250,7 @@ test "the lab agrees with the model over a long run, as the date moves either wa
       }
       7 => :certify(reference, 2)
       8 => :redo(reference, rng.below(5) - 2, rng.below(5) - 2)
+      9 => :more(person, reference)
       else => :return_standard(person, reference)
     }
 

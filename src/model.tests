@@ -15,6 +15,7 @@ pub type Step =
   | suspend(Reference)
   | redo(Reference, since: Offset, deadline: Offset)
   | hand_out(Person)
+  | more(Person, Reference)
   | finish(Person, Item)
   | put_back(Person, Item)
   | return_standard(Person, Reference)
@@ -28,6 +29,7 @@ pub data Work { item: Item, used: Reference, person: Person, day: Offset }
 // `entries`, `jobs` and `certificates` are in the order that they were added.
 pub data Model {
   today: Offset = 0,
+  is_anyone_waiting: Bool = false,
   certificates: List<Certificate> = [],
   shelf: List<Reference> = [],
   out: List<(Reference, Person)> = [],
@@ -110,6 +112,19 @@ pub fn Model.run(edit self, step: Step) {
       next = @next() else return
       @shelf.retain(reference => reference != next.needs)
       @out.push((next.needs, person))
+      for edit entry in @entries {
+        if entry.item == next.item { entry.holder = person }
+      }
+    }
+    :more(person, reference) => {
+      if not @out.has((reference, person)) { fail Refusal.not_yours }
+      if @entries.any(entry => entry.holder == person) { fail Refusal.unfinished }
+      if @is_anyone_waiting { return }
+      doable = @queue().filter(
+        entry => (entry.needs == reference or @shelf.has(entry.needs)) and @is_fit(entry.needs)
+      )
+      next = doable.first_where(entry => entry.needs == reference) else return
+      if next.deadline != doable[0].deadline { return }
       for edit entry in @entries {
         if entry.item == next.item { entry.holder = person }
       }

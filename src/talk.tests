@@ -43,6 +43,7 @@ fn request_for(step: Step) -> (Person?, Text) {
     :redo(reference, since, deadline) =>
       (none, "REDO {reference.name} {date(since)} {date(deadline)}")
     :hand_out(person) => (person, "NEXT")
+    :more(person, reference) => (person, "MORE {reference.name}")
     :finish(person, item) => (person, "DONE {item.name}")
     :put_back(person, item) => (person, "PUTBACK {item.name}")
     :return_standard(person, reference) => (person, "RETURN {reference.name}")
