@@ -238,10 +238,14 @@ test "a name stays signed in after any request, whether it's accepted or refused
       ("WITHDRAW meter", "ERR on_bench"),
       ("RETURN volt", "ERR unfinished"),
       ("PUTBACK meter", "OK holding volt"),
+      ("MORE volt", "OK working meter volt 2027-01-07 0"),
+      ("MORE volt", "ERR unfinished"),
+      ("PUTBACK meter", "OK holding volt"),
       ("DONE meter", "ERR not_yours"),
       ("RETURN volt", "OK idle"),
       ("NEXT", "OK working meter volt 2027-01-07 0"),
       ("DONE meter", "OK holding volt"),
+      ("MORE volt", "OK holding volt"),
     ] {
       expect send("ann", request) == reply
       expect_in_use(["ann", "bob"])
@@ -902,6 +906,134 @@ test "what was withdrawn stays withdrawn through a restart and a REDO, until it'
     expect send("later", "INSTRUMENT a ohm 2028-01-07") == "OK"
     expect send("later", "REDO volt 2027-01-07 2027-01-15") == "OK 1"
     expect send("later", "QUEUE") == "OK 1 of 1\na ohm 2027-01-15 8"
+  })
+}
+
+// ## Keeping a standard for the next instrument
+
+// The desk adds the instruments, and Ann is given the one called a.
+fn with_batch(instruments: [Str], scenario: fn()) {
+  with_lab(() => {
+    for instrument in instruments { stock(["INSTRUMENT {instrument}"]) }
+    expect send("ann", "NEXT").starts_with("OK working a volt ")
+    scenario()
+  })
+}
+
+test "MORE puts the standard's most urgent instrument on the bench" {
+  with_batch(["a volt 2027-01-05", "b volt 2027-01-12", "c volt 2027-01-09"], () => {
+    expect send("ann", "DONE a") == "OK holding volt"
+    expect send("ann", "MORE volt") == "OK working c volt 2027-01-09 2"
+    expect send("desk", "STANDARDS") == "OK 2 of 2\nvolt out ann c\nohm free"
+    expect send("desk", "QUEUE") == "OK 1 of 1\nb volt 2027-01-12 5"
+    expect send("desk", "WITHDRAW c") == "ERR on_bench"
+  })
+}
+
+test "MORE goes through a batch in the order that it was added, and each job is remembered" {
+  with_batch(["a volt 2027-01-06", "c volt 2027-01-06", "b volt 2027-01-06"], () => {
+    expect send("ann", "DONE a\nMORE volt") == "OK holding volt\nOK working c volt 2027-01-06 -1"
+    expect send("ann", "DONE c\nMORE volt") == "OK holding volt\nOK working b volt 2027-01-06 -1"
+    expect send("ann", "DONE b\nMORE volt") == "OK holding volt\nOK holding volt"
+    expect send("desk", "TRACE volt") == """
+      OK 3 of 3
+      b ann 2027-01-07
+      c ann 2027-01-07
+      a ann 2027-01-07
+      """
+  })
+}
+
+test "MORE never waits, and can be sent again" {
+  with_batch(["a volt 2027-01-08", "b volt 2027-01-09", "box ohm 2027-02-01"], () => {
+    stock(["WITHDRAW b"])
+    expect send("ann", "DONE a") == "OK holding volt"
+    expect send("ann", "MORE volt") == "OK holding volt"
+    expect send("desk", "WAITING") == "OK 0"
+    expect send("ann", "NEXT") == "ERR busy"
+
+    stock(["INSTRUMENT d volt 2027-01-10"])
+    expect receive("ann") == ""
+    expect send("ann", "MORE volt") == "OK working d volt 2027-01-10 3"
+  })
+}
+
+test "MORE can give the instrument that was just put back" {
+  with_batch(["a volt 2027-01-08", "b volt 2027-01-08"], () => {
+    expect send("ann", "PUTBACK a") == "OK holding volt"
+    expect send("ann", "MORE volt") == "OK working a volt 2027-01-08 1"
+  })
+}
+
+test "MORE is refused as RETURN is, whether or not anyone is waiting" {
+  with_batch(["a volt 2027-01-08", "b volt 2027-01-09"], () => {
+    if each(false, true) { expect send("cy", "NEXT") == "" }
+    expect send("desk", "MORE volt") == "ERR no_hello"
+    expect send("desk", "MORE {"x".repeat(65)}") == "ERR bad_name"
+    expect send("ann", "MORE volt") == "ERR unfinished"
+    expect send("ann", "MORE ohm") == "ERR not_yours"
+    expect send("bob", "MORE volt") == "ERR not_yours"
+
+    expect send("ann", "DONE a") == "OK holding volt"
+    for request in ["MORE ohm", "MORE amp"] { expect send("ann", request) == "ERR not_yours" }
+    expect send("bob", "MORE volt") == "ERR not_yours"
+    expect send("desk", "QUEUE") == "OK 1 of 1\nb volt 2027-01-09 2"
+  })
+}
+
+test "MORE works after a kill, and what it gave is still there after another" {
+  with_batch(["a volt 2027-01-08", "b volt 2027-01-09"], () => {
+    expect send("ann", "DONE a") == "OK holding volt"
+    kill()
+    start([])
+    expect send("again", "HELLO ann") == "OK holding volt"
+    expect send("again", "MORE volt") == "OK working b volt 2027-01-09 2"
+    kill()
+    start([])
+    expect send("later", "HELLO ann") == "OK working b volt 2027-01-09 2"
+    expect send("later", "QUEUE") == "OK 0 of 0"
+  })
+}
+
+test "MORE doesn't pass a technician who is waiting, who gets the work once the standard is back" {
+  with_bob_waiting(() => {
+    expect send("ann", "DONE meter\nMORE volt") == "OK holding volt\nOK holding volt"
+    expect send("desk", "WAITING") == "OK 1"
+    expect send("ann", "RETURN volt") == "OK idle"
+    expect receive("bob") == "OK working probe volt 2027-01-08 1"
+  })
+}
+
+test "MORE gives work again once the last in line has hung up or been served" {
+  with_bob_waiting(() => {
+    expect send("ann", "DONE meter\nMORE volt") == "OK holding volt\nOK holding volt"
+    if each(true, false) {
+      close("bob")
+    } else {
+      stock(["STANDARD ohm", "INSTRUMENT box ohm 2027-01-01"])
+    }
+
+    wait(1s)
+    expect send("ann", "MORE volt") == "OK working probe volt 2027-01-08 1"
+  })
+}
+
+test "MORE doesn't pass over a more urgent instrument that could be done" {
+  with_batch(["a volt 2027-01-05", "box ohm 2027-01-06", "b volt 2027-06-01"], () => {
+    expect send("ann", "DONE a\nMORE volt") == "OK holding volt\nOK holding volt"
+    expect send("bob", "NEXT") == "OK working box ohm 2027-01-06 -1"
+    expect send("ann", "MORE volt") == "OK working b volt 2027-06-01 145"
+  })
+}
+
+test "MORE gives nothing while the standard is suspended or lapsed" {
+  with_batch(["a volt 2027-01-08", "b volt 2027-01-09"], () => {
+    expect send("ann", "DONE a") == "OK holding volt"
+    stock([each("SUSPEND volt", "CERTIFY volt 2027-01-07")])
+    pass_midnight()
+    expect send("ann", "MORE volt") == "OK holding volt"
+    stock(["CERTIFY volt 2027-01-08"])
+    expect send("ann", "MORE volt") == "OK working b volt 2027-01-09 1"
   })
 }
 

@@ -18,6 +18,7 @@ pub type Request =
   | count_waiting
   | hello(Technician)
   | next
+  | more(StandardName)
   | report(Report)
 
 pub fn parse(line: [u8]) -> Request {
@@ -41,6 +42,7 @@ pub fn parse(line: [u8]) -> Request {
     ["WAITING"] => :count_waiting
     ["HELLO", name] => :hello(parse_technician(name))
     ["NEXT"] => :next
+    ["MORE", name] => :more(parse_standard(name))
     ["DONE", name] => :report(:finished(parse_instrument(name)))
     ["PUTBACK", name] => :report(:put_back(parse_instrument(name)))
     ["RETURN", name] => :report(:returned(parse_standard(name)))

@@ -21,6 +21,7 @@ pub type Command =
   | certify(StandardName, last_day: time.Date)
   | suspend(StandardName)
   | redo(StandardName, since: time.Date, deadline: time.Date)
+  | hand_out_more(Technician, StandardName, is_anyone_waiting: Bool)
 
 pub Command is Bytes
 
@@ -89,7 +90,7 @@ spec fn Command.sender(self) -> Technician? {
       | :certify(_, _)
       | :suspend(_)
       | :redo(_, _, _) => none
-    :hand_out(technician) | :report(technician, _) => technician
+    :hand_out(technician) | :hand_out_more(technician, _, _) | :report(technician, _) => technician
   }
 }
 
@@ -103,8 +104,9 @@ spec fn Command.is_allowed(self, state: Lab, today: Today) -> Bool {
     :hand_out(technician) => state.is_idle(technician)
     :report(technician, :finished(name)) => state.accepts_done(technician, name, today)
     :report(technician, :put_back(name)) => state.has_on_bench(technician, name)
-    :report(technician, :returned(standard)) => state.loans.get(standard)
-      == Loan { technician, instrument: none }
+    :report(technician, :returned(standard))
+      | :hand_out_more(technician, standard, _) => state.loans.get(standard)
+        == Loan { technician, instrument: none }
   }
 }
 
@@ -128,6 +130,7 @@ spec fn Command.was_carried_out(self, before: Lab, after: Lab, today: Today) -> 
       :idle => not before.has_work(today)
       :holding(_) => false
     }
+    :hand_out_more(technician, standard, _) => after.loans.get(standard)?.technician == technician
     :report(technician, :finished(name)) =>
       not after.instruments.has(name) and after.bench(technician) is :holding(_)
     :report(technician, :put_back(name)) =>
@@ -237,6 +240,10 @@ fn apply(edit state: Lab, command: Command, today: Today) -> Answer {
       _ = state.hand_out(technician, today)
       :bench(state.bench(technician))
     }
+    :hand_out_more(technician, standard, is_anyone_waiting) => {
+      state.hand_out_more(technician, standard, is_anyone_waiting, today)
+      :bench(state.bench(technician))
+    }
     :report(technician, news) => {
       match news {
         :finished(instrument) => state.finish(technician, instrument, today)
@@ -316,6 +323,17 @@ pub fn hand_out(technician: Technician, today: time.Date) -> Instrument? {
 
   answer = execute(:hand_out(technician), today)
   if answer is :bench(:working(instrument)) { instrument } else { none }
+}
+
+pub fn hand_out_more(
+  technician: Technician,
+  standard: StandardName,
+  is_anyone_waiting: Bool,
+  today: time.Date,
+) -> Bench {
+  answer = execute(:hand_out_more(technician, standard, is_anyone_waiting), today)
+  :bench(saved) = answer else panic("a MORE gets a bench")
+  saved
 }
 
 pub fn report(technician: Technician, news: Report, today: time.Date) -> Bench {

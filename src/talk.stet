@@ -146,6 +146,7 @@ fn respond(
     :suspend(_) => records.suspend called
     :redo(_, _, _) => records.redo called
     :next => (old session)?.bench != :idle or floor.wait_for_instrument called
+    :more(_) => old session is none or records.hand_out_more called
     :report(_) => old session is none or records.report called
     :hello(_)
       | :list_queue(_)
@@ -156,7 +157,7 @@ fn respond(
   }
 
   // The session's copy of the bench is the one in its latest reply.
-  claim if succeeds and request is :hello(_) | :next | :report(_) {
+  claim if succeeds and request is :hello(_) | :next | :more(_) | :report(_) {
     session is some(current) and describes(result, current.bench)
   } else {
     session?.bench == (old session)?.bench
@@ -179,6 +180,7 @@ fn respond(
       :hello(technician) =>
         last records.bench(technician) returned saved and describes(result, saved)
       :next => last records.hand_out returned some(saved) and describes(result, :working(saved))
+      :more(_) => last records.hand_out_more returned saved and describes(result, saved)
       :report(_) => last records.report returned saved and describes(result, saved)
       :list_queue(_)
         | :list_standards(_)
@@ -230,6 +232,14 @@ fn respond(
       edit current = session else fail Refusal.no_hello
       if current.bench is not :idle { fail Refusal.busy }
       current.bench = :working(floor.wait_for_instrument(edit connection, current.badge, lab_zone))
+      replies.bench(current.bench, calendar.today(lab_zone))
+    }
+    :more(standard) => {
+      edit current = session else fail Refusal.no_hello
+      is_anyone_waiting = Floor.count_waiting() > 0
+      today = calendar.today(lab_zone)
+      current.bench =
+        records.hand_out_more(current.badge.technician, standard, is_anyone_waiting, today)
       replies.bench(current.bench, calendar.today(lab_zone))
     }
     :report(news) => {

@@ -57,6 +57,7 @@ fn Day.run(edit self, step: Step, sender: Person?) -> Text {
     return ""
   }
 
+  @lab.is_anyone_waiting = not @line.is_empty()
   @lab.run(step) catch reason { return "ERR {reason.name}" }
   if step is :redo(reference, since, _) { return "OK {@lab.to_call_back(reference, since).size}" }
   if sender is some(person) { @bench(person) } else { "OK" }
@@ -146,7 +147,7 @@ fn Day.choose(self, edit rng: random.Rng) -> Step {
   person = Person.all[rng.below(3)]
   reference = Reference.all[rng.below(3)]
   item = Item.all[rng.below(5)]
-  match rng.below(20) {
+  match rng.below(22) {
     0 => :add_standard(reference)
     1..=3 => :add_instrument(item, reference, rng.below(5) - 2)
     4 => :finish(person, item)
@@ -156,6 +157,7 @@ fn Day.choose(self, edit rng: random.Rng) -> Step {
     8 => :suspend(reference)
     9 => :redo(reference, rng.below(5) - 2, rng.below(5) - 2)
     10..=12 => :certify(reference, rng.below(4) - 1)
+    13 => :more(person, reference)
     else => {
       if @lab.entries.first_where(entry => entry.holder == person) is some(held) {
         return if rng.below(3) == 0 {
@@ -166,7 +168,7 @@ fn Day.choose(self, edit rng: random.Rng) -> Step {
       }
 
       loan = @lab.out.first_where(pair => pair.1 == person) else return :hand_out(person)
-      :return_standard(person, loan.0)
+      if rng.below(2) == 0 { :more(person, loan.0) } else { :return_standard(person, loan.0) }
     }
   }
 }
