@@ -1037,6 +1037,62 @@ test "MORE gives nothing while the standard is suspended or lapsed" {
   })
 }
 
+// Ann holds volt, and b is the only instrument left.
+fn with_ann_holding(scenario: fn()) {
+  with_batch(["a volt 2027-01-08", "b volt 2027-01-09"], () => {
+    expect send("ann", "DONE a") == "OK holding volt"
+    scenario()
+  })
+}
+
+test "when MORE and a withdrawal come at once, only one succeeds" {
+  with_ann_holding(() => {
+    (to_ann, to_desk) = simulate(
+      only: [],
+      () => tasks.all(() => send("ann", "MORE volt"), () => send("desk", "WITHDRAW b")),
+    )
+    if to_desk == "OK" {
+      expect to_ann == "OK holding volt"
+    } else {
+      expect to_desk == "ERR on_bench" and to_ann == "OK working b volt 2027-01-09 2"
+    }
+
+    expect send("desk", "QUEUE") == "OK 0 of 0"
+  })
+}
+
+// Nothing has been saved yet when the second request is read.
+test "on a slow disk, MORE gives work only if it came before a NEXT, a suspension or a rush job" {
+  with_ann_holding(() => {
+    set_disk_fault(:slow(1s))
+    request: Text = each("NEXT", "SUSPEND volt", "INSTRUMENT box ohm 2027-01-01")
+    is_ann_first = each(true, false)
+    if is_ann_first { post("ann", "MORE volt") }
+    post("bob", request)
+    if not is_ann_first { post("ann", "MORE volt") }
+    wait(10s)
+
+    expect receive("ann")
+      == if is_ann_first { "OK working b volt 2027-01-09 2" } else { "OK holding volt" }
+    expect receive("bob") == if request == "NEXT" { "" } else { "OK" }
+  })
+}
+
+// Nobody is in line after the restart, and the standard may have lapsed.
+test "a restart keeps what MORE gave, and doesn't give what it held back" {
+  with_ann_holding(() => {
+    stock(["CERTIFY volt 2027-01-07"])
+    is_bob_waiting = each(true, false)
+    if is_bob_waiting { expect send("bob", "NEXT") == "" }
+    expect (send("ann", "MORE volt") == "OK holding volt") == is_bob_waiting
+    if each(true, false) { pass_midnight() }
+    kill()
+    start([])
+    place = if is_bob_waiting { "out ann" } else { "out ann b" }
+    expect send("later", "STANDARDS") == "OK 2 of 2\nvolt {place}\nohm free"
+  })
+}
+
 // ## Failures
 //
 // `simulate` runs a test many times, each with a different fault inside it: a crash, a power loss,
@@ -1156,6 +1212,45 @@ test "whatever fails, a REDO happens whole or not at all, and is kept once it's 
       "" | "ERR unsure" | "ERR stopping" => expect found == redone or found == untouched
       else => panic("the desk was told {reply}")
     }
+  })
+}
+
+test "whatever fails, MORE leaves the standard out, and an instrument that it confirmed is kept" {
+  with_ann_holding(() => {
+    reply = simulate(() => send("ann", "MORE volt"))
+    settle(["ann", "desk"])
+    power_loss()
+    start([])
+
+    untouched = "OK holding volt\nOK 1 of 1\nb volt 2027-01-09 2"
+    given = "OK working b volt 2027-01-09 2\nOK 0 of 0"
+    found = send("ann", "HELLO ann\nQUEUE")
+    match reply {
+      "OK working b volt 2027-01-09 2" => expect found == given
+      "ERR try_later" => expect found == untouched
+      "" | "ERR unsure" | "ERR stopping" => expect found == given or found == untouched
+      else => panic("Ann was told {reply}")
+    }
+  })
+}
+
+test "a MORE that the disk refuses doesn't wait, and can be sent again" {
+  with_ann_holding(() => {
+    set_disk_fault(:full)
+    expect send("ann", "MORE volt") == "ERR try_later"
+    set_disk_fault(:ok)
+    wait(5s)
+    expect send("ann", "MORE volt") == "OK working b volt 2027-01-09 2"
+  })
+}
+
+test "a technician who hangs up while MORE is being saved finds the instrument on returning" {
+  with_ann_holding(() => {
+    set_disk_fault(:slow(1s))
+    post("ann", "MORE volt")
+    close("ann")
+    wait(5s)
+    expect send("ann", "HELLO ann") == "OK working b volt 2027-01-09 2"
   })
 }
 

@@ -94,6 +94,18 @@ fn hand_out(port: net.Port) {
   }
 }
 
+// Each technician puts their instrument back and takes it again, all at once. Its standard's other
+// instruments are due later, and so are all that need a free standard.
+fn take_again(port: net.Port) {
+  tasks.map_index(technician_count, number => {
+    instrument = instrument_count - 1 - number
+    var technician = connect(port)
+    check(technician.ask("HELLO {name("t", number)}"), working(number))
+    check(technician.ask("PUTBACK {name("i", instrument)}"), "OK holding")
+    check(technician.ask("MORE {name("s", instrument % standard_count)}"), working(number))
+  })
+}
+
 fn finish(port: net.Port) {
   tasks.map_index(technician_count, number => {
     instrument = instrument_count - 1 - number
@@ -134,6 +146,7 @@ fn main() {
   first = start(port)
   fill(port)
   hand_out(port)
+  take_again(port)
   _ = exec.stop(first, :kill, 10s)
 
   second = start(port)
