@@ -110,7 +110,11 @@ pub State is Floor {
     @sleepers.first(Text(technician)) == tasks.current_unit()
   }
 
-  fn count_waiting(self) -> Int { @line.technicians.size }
+  fn count_waiting(self) -> Int {
+    claim result == @line.technicians.size
+
+    @line.technicians.size
+  }
 
   fn answer_waiter(edit self, technician: Technician, query: waiters.Query) -> waiters.Reply {
     available = @turns(technician)

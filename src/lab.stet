@@ -460,7 +460,46 @@ fn Lab.check_holding(self, technician: Technician, standard: StandardName) {
 
 // ## Keeping a standard for the next instrument
 
+// Its standard is fit, and nothing with an earlier deadline has a standard that's free and fit.
+spec fn Lab.may_follow_on(self, instrument: Instrument, today: Today) -> Bool {
+  @is_fit(instrument.standard, today) and every _, other in @instruments {
+    if other.deadline < instrument.deadline { not @is_free_and_fit(other.standard, today) }
+  }
+}
+
+// **MORE gives the first instrument that needs the standard, exactly when nobody is waiting and
+// that instrument may follow on.**
+pub spec fn Lab.has_answered_more(
+  self,
+  before: Lab,
+  standard: StandardName,
+  is_anyone_waiting: Bool,
+  today: Today,
+) -> Bool {
+  match @loans.get(standard)?.instrument {
+    some(name) => not is_anyone_waiting
+      and before.instruments.get(name) is some(given)
+      and given.standard == standard
+      and before.may_follow_on(given, today)
+      and every _, other in before.instruments {
+        other.standard != standard or not other.is_ahead_of(given)
+      }
+    none => identical(self, before) and every _, other in before.instruments {
+      is_anyone_waiting or other.standard != standard or not before.may_follow_on(other, today)
+    }
+  }
+}
+
 fn Lab.first_needing(self, standard: StandardName) -> Instrument? {
+  claim (result is none) == every _, instrument in @instruments { instrument.standard != standard }
+  claim if result is some(found) {
+    @instruments.get(found.name) == found
+      and found.standard == standard
+      and every _, other in @instruments {
+        other.standard != standard or found.rank() <= other.rank()
+      }
+  }
+
   var best: Instrument? = none
   for _, instrument in @instruments {
     if instrument.standard != standard { continue }
@@ -480,6 +519,23 @@ pub fn Lab.hand_out_more(
   is_anyone_waiting: Bool,
   today: Today,
 ) {
+  claim succeeds == ((old @loans).get(standard) == Loan { technician, instrument: none })
+  claim if succeeds {
+    @has_answered_more(old self, standard, is_anyone_waiting, today)
+  } else {
+    identical(self, old self)
+  }
+
+  claim @keeps_other_benches(old self, technician)
+
+  // **Whatever the answer, nobody gains or loses a standard.**
+  claim every other: StandardName {
+    @loans.get(other)?.technician == (old @loans).get(other)?.technician
+  }
+
+  // **The technician never gets an instrument that needs a different standard.**
+  claim if succeeds and @bench(technician) is :working(given) { given.standard == standard }
+
   @check_holding(technician, standard)
   if is_anyone_waiting or @fitness(standard, today) is not :fit { return }
   instrument = @first_needing(standard) else return

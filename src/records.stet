@@ -130,7 +130,9 @@ spec fn Command.was_carried_out(self, before: Lab, after: Lab, today: Today) -> 
       :idle => not before.has_work(today)
       :holding(_) => false
     }
-    :hand_out_more(technician, standard, _) => after.loans.get(standard)?.technician == technician
+    :hand_out_more(technician, standard, is_anyone_waiting) => after.loans.get(standard)?.technician
+        == technician
+      and after.has_answered_more(before, standard, is_anyone_waiting, today)
     :report(technician, :finished(name)) =>
       not after.instruments.has(name) and after.bench(technician) is :holding(_)
     :report(technician, :put_back(name)) =>
@@ -331,6 +333,12 @@ pub fn hand_out_more(
   is_anyone_waiting: Bool,
   today: time.Date,
 ) -> Bench {
+  claim before execute(command, day) {
+    command == :hand_out_more(technician, standard, is_anyone_waiting) and day == today
+  }
+
+  claim if succeeds { last execute returned answer and answer == :bench(result) }
+
   answer = execute(:hand_out_more(technician, standard, is_anyone_waiting), today)
   :bench(saved) = answer else panic("a MORE gets a bench")
   saved

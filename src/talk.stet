@@ -110,12 +110,19 @@ fn respond(
     request is :next and (old session)?.badge.technician == technician
   }
 
+  claim before records.hand_out_more(technician, standard, _, _) {
+    request == :more(standard) and (old session)?.badge.technician == technician
+  }
+
   claim before records.report(technician, news, _) {
     request == :report(news) and (old session)?.badge.technician == technician
   }
 
-  // **A report goes by a date that was read during this request.**
+  // **A report or a MORE goes by a date that was read during this request.**
   claim before records.report(_, _, today) { last calendar.today(lab_zone) returned today }
+  claim before records.hand_out_more(_, _, _, today) {
+    last calendar.today(lab_zone) returned today
+  }
 
   claim before records.add_standard(name) { request == :add_standard(name) }
   claim before records.add_instrument(name, standard, deadline) {
@@ -163,10 +170,20 @@ fn respond(
     session?.bench == (old session)?.bench
   }
 
-  // **Whatever the request, an instrument only goes to the technician who is first in line.**
+  // **Whatever the request, an instrument only goes to the technician who is first in line,** or by
+  // MORE when the line is empty.
   claim before records.execute(command, _) {
     if command is :hand_out(technician) { last Floor.is_first(technician) returned true }
   }
+
+  claim before records.execute(command, _) {
+    if command is :hand_out_more(_, _, is_anyone_waiting) {
+      last Floor.count_waiting() returned count and is_anyone_waiting == (count > 0)
+    }
+  }
+
+  // **MORE takes no place in line.**
+  claim if request is :more(_) { Floor.join never called }
 
   // **Nothing is confirmed until it's saved, and a technician is told what was saved as theirs.**
   claim if succeeds {
