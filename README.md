@@ -39,6 +39,7 @@ A listing is `OK n of total` and then n lines, 1,000 at most. Paging can skip a 
 | `NEXT` | Wait for an instrument, however long it takes. Hang up to leave the line |
 | `DONE instrument` | Report it finished |
 | `PUTBACK instrument` | Send it back to the queue unfinished |
+| `MORE standard` | Keep the standard, after `DONE` or `PUTBACK`, and take the next instrument that needs it |
 | `RETURN standard` | Free the standard, after `DONE` or `PUTBACK` |
 
 Each of those is answered with the technician's bench: `OK idle`, `OK working instrument standard deadline days` or `OK holding standard`. A hang-up can go unnoticed behind a flood of input (over 64 KB) sent during a wait, and that technician may then still be given an instrument.
@@ -56,6 +57,24 @@ A refusal is `ERR reason`, and changes nothing. src/refusal.stet explains the re
 - `unsure`: the change may or may not have been saved, and the connection is closed. Check with `HELLO` or a listing, as you would after getting no reply.
 - `stopping`: the server is shutting down.
 
+### Keeping a standard for a batch
+`MORE` gives the first instrument in `QUEUE` that needs the technician's standard, which may be one that they've just put back. From then on it's like one from `NEXT`.
+
+    NEXT                                    OK working dmm-7 volt-ref 2027-01-05 -2
+    DONE dmm-7                              OK holding volt-ref
+    MORE volt-ref                           OK working dmm-8 volt-ref 2027-01-09 2
+    DONE dmm-8                              OK holding volt-ref
+    MORE volt-ref                           OK holding volt-ref
+    RETURN volt-ref                         OK idle
+
+It's refused as `RETURN` is, and it never waits. It gives nothing, and answers `OK holding standard`, when:
+- No instrument in the queue needs that standard.
+- The standard is lapsed or suspended.
+- Another technician is waiting in line, since they're served first.
+- An instrument with an earlier deadline can be done, because its own standard is free and fit. One with the same deadline doesn't count.
+
+The technician still has the standard then, and can ask again later. But anyone who is waiting for it goes on waiting until it's returned, so `RETURN` and `NEXT` are usually the way on.
+
 ### When a standard can't be trusted
 A standard lapses the day after its date, and one with no date never does. While it's lapsed or suspended, its instruments stay in the queue but are passed over, and `DONE` gets `ERR unfit`. The technician can put the instrument back and return the standard, or keep both until the next `CERTIFY`.
 
@@ -68,9 +87,10 @@ The lab remembers each instrument's latest job: its standard, its technician and
 ## What's proved
 **The records** (src/lab.stet, src/history.stet, src/calendar.stet and `apply` in src/records.stet)
 - No instrument is on two benches, and one that's on a bench has its own standard there with it. It stays there until that technician reports it done or puts it back.
-- An instrument is handed out only if its standard is free, and that standard is then reserved until the same technician returns it.
+- An instrument is handed out only if its standard is free, or for `MORE` is already that technician's, and that standard is then reserved until the same technician returns it.
 - No instrument is handed out, or accepted as done, if its standard is suspended, or has lapsed by the date that the command carries. A standard's date changes, and its suspension ends, only by `CERTIFY`.
-- No instrument whose standard is free and fit is passed over for one with a later deadline, or for one with the same deadline that was added later. An idle technician whose turn comes gets nothing only if every instrument's standard is out or unfit.
+- No instrument whose standard is free and fit is passed over for one with a later deadline. Nor does `NEXT` pass it over for one with the same deadline that was added later. An idle technician whose turn comes gets nothing only if every instrument's standard is out or unfit.
+- Whatever `MORE` answers, the technician keeps their standard. It gives only the first instrument that needs that standard, and gives nothing exactly in the four cases above, going by the date and the state of the line that the command carries.
 - A standard stays on record for good, and an instrument until the technician who has it reports it done, or the desk withdraws it.
 - An instrument can be withdrawn exactly when it's on record and not on a bench. It then isn't handed out unless the desk adds it again, which no `REDO` does, and no bench, standard or other instrument changes.
 - An accepted `DONE` becomes its instrument's job, and the newest. Another job is forgotten only if it's the oldest of 200,000, and a `REDO` that would have needed it is then refused.
@@ -80,12 +100,12 @@ The lab remembers each instrument's latest job: its standard, its technician and
 - A page of the queue is in order, and has only instruments that aren't on a bench. If the queue fits on one page, none is missing.
 
 **The line** (src/line.stet and src/floor.stet)
-- First come, first served: a technician joins at the back, nobody gets ahead of them, and they keep that place until their wait ends. The server only asks for an instrument for the technician who is first.
+- First come, first served: a technician joins at the back, nobody gets ahead of them, and they keep that place until their wait ends. The server only asks for an instrument for the technician who is first, or for a `MORE` that found the line empty. `MORE` takes no place in line.
 - A name that's signed in can't be signed in again until it's signed out. Once a `HELLO` is accepted, no request signs that name out, whether it's accepted or refused, and nor does anything between two requests.
 
 **A request** (src/talk.stet)
 - A request makes no change to the records but the one that it asks for, and a connection only acts as the technician who signed in on it.
-- A report carries a date that was read during that request, and a hand-out one that was read on that turn, however long the wait was.
+- A report or a `MORE` carries a date that was read during that request, and a hand-out from the line one that was read on that turn, however long the wait was.
 - A change is only answered with `OK` once it's saved. A technician is then told the bench that was saved, with the instrument's own name, standard and deadline.
 
 These proofs begin once a request is parsed, and stop at Stet's libraries. They take it that server/state_machine runs `apply` on each command, saves it and gives back its answer.
@@ -98,8 +118,8 @@ These proofs begin once a request is parsed, and stop at Stet's libraries. They 
 - That a technician joins the line as soon as `NEXT` is read, is woken when it's their turn and there's work, even by `CERTIFY` or a clock that's set back, and leaves it on hanging up.
 - That a technician who misses out to a withdrawal or a suspension goes on waiting, in the same place.
 - That a name is free again once its connection ends.
-- That confirmed changes, including withdrawals, suspensions and jobs, survive hang-ups, crashes, power failures and a bad disk, and that none of those leaves half of a `REDO`.
-- That a snapshot and a log from before `CERTIFY` existed still open.
+- That confirmed changes, including withdrawals, suspensions, jobs and what `MORE` gave, survive hang-ups, crashes, power failures and a bad disk, and that none of those leaves half of a `REDO`.
+- That a snapshot and a log from before `CERTIFY` existed, or from before `MORE`, still open.
 - That every request gets a reply, that an `ERR` gives the right reason, and that nothing has changed unless it's `ERR unsure`.
 - What the desk is shown: the text of the listings, their totals, which instruments are on each page of a longer queue, the lists of standards, certificates and jobs, and the count of those waiting.
 - Parsing, ignoring lines with no words, and today's date in the lab's time zone.
