@@ -31,3 +31,36 @@ I tried each of these. They follow NOTES.md or README.md, but could hurt a user.
 - Each change costs a pass over the queue while no instrument can be done. Importing 100,000 then took 42 to 77 seconds, depending on the names' length, against 11 with a standard free.
 - A waiter who sends 800 KB more after `NEXT` and then hangs up isn't noticed, and is given an instrument. With 160 KB it's noticed. This is a documented limit of server/waiters.
 - A technician who leaves a line unfinished for a minute is disconnected. It's deliberate, and is now in NOTES.md.
+
+## 2027-01-07: a second review, after `WITHDRAW`, certificates, `REDO` and `MORE`
+I ran the built server on real sockets, and tried:
+- 120,000 random steps against my own model of the tickets and NOTES.md, with hang-ups, changes of date and 1,189 kills and stops. Every reply matched.
+- Four technicians using `MORE` and two desks at once, through 40 kills and stops. Of 38,419 confirmed instruments, none was lost, given to two people, or given out after its withdrawal.
+- Odd names, dates and page numbers, lines at the size limit or cut short, `TRACE` as a first line that looks like HTTP, and a standard that lapses at a real midnight.
+- A disk that refuses writes, a 64 MB memory limit, a second server on the same folder, and data files that were cut short, altered or missing.
+- Upgrades from the two builds before this one, after a stop and after a kill, and going back.
+- 100,000 instruments with 10,000 benches in use, and both scripts in slow/, which pass.
+
+### Bugs
+I found no wrong answer, and one case that's too slow.
+
+1. **A large import takes minutes while its standards are lapsed.**
+   - Input: the desk adds 200 standards, `ref-standard-0` to `ref-standard-199`, and certifies each through 2026-12-31. One other standard is suspended, and one is out on a bench. On one connection, 500 lines at a time, the desk then adds 99,999 instruments, as `INSTRUMENT dmm-N ref-standard-K 2027-02-01` with K at random.
+   - Right answer: every `OK` within seconds. The same import takes 11 seconds when the certificates run through 2027-12-31, and an unfit standard's instruments "can still be added".
+   - What happened: it took 164 seconds, or 181 with standards' names of 64 characters. Afterwards any other change took 3 ms, against 0.1. In a lab with just one standard, which was lapsed, adding 100,000 took 71 seconds and withdrawing them took 67, against about 10 each with a fit one. The first review saw a milder form of this, with the standard out on a bench.
+
+### What's called proved
+Three slips that I planted in a copy left every claim true: applying each saved change with no date, leaving the most urgent instrument out of `QUEUE`'s reply, and having `TRACE` suspend its standard. The tests catch each one. README.md now says that those jobs are only tested.
+
+### For the owner to decide
+I tried each of these. They follow the tickets, NOTES.md or README.md, but could hurt a user.
+- **One technician in line stops every batch.** Ann held `volt` with two more instruments queued for it, and Bob was waiting. Her `MORE` gave nothing, and when she returned `volt`, Bob had to set it up again. One earlier deadline on a free standard stops a batch too. Both are open questions in NOTES.md.
+- **Work done on a bad standard can count, if it's still on the bench.** Bob had `b` when the desk sent `REDO volt`, and his `DONE` got `ERR unfit`. After `CERTIFY`, the same `DONE` was accepted at once, and `b` wasn't called back. He could be made to put it back first.
+- **A repeated `REDO` calls back good work.** If it's sent again after the standard is certified, it suspends it again, and calls back what has been redone since. It could take an end date.
+- **After an upgrade, `TRACE` and `REDO` silently miss work from before the server had `TRACE`.** `TRACE volt` said `OK 0 of 0` for a standard that had been used that day. A `since` from before the upgrade could be refused as `too_old`.
+
+### Seen, and not counted as bugs
+These come from the server library.
+- If the server is killed just after a start with `DATA_NEW_RULES=1`, it needs that setting once more. A second later it doesn't. Nothing is lost.
+- If the data folder is moved away and replaced by a copy while the server runs, it goes on saving to the one that was moved, with no warning. After a restart, the changes since the copy are missing.
+- With 64 MB of memory and 100,000 long names, it can't save a snapshot, and says so in its log. It still serves, and restarts with everything.
