@@ -85,30 +85,37 @@ The lab remembers each instrument's latest job: its standard, its technician and
 **Only the newest 200,000 jobs are remembered.** If one on that standard from `since` or later was dropped to make room, `REDO` gets `ERR too_old`, and `TRACE` no longer shows it. A refused `REDO` doesn't suspend, so send `SUSPEND` too. Work from before the server had `TRACE` was never remembered, and no error says so.
 
 ## What's proved
-**The records** (src/lab.stet, src/history.stet, src/calendar.stet and `apply` in src/records.stet)
-- No instrument is on two benches, and one that's on a bench has its own standard there with it. It stays there until that technician reports it done or puts it back.
-- An instrument is handed out only if its standard is free, or for `MORE` is already that technician's, and that standard is then reserved until the same technician returns it.
-- No instrument is handed out, or accepted as done, if its standard is suspended, or has lapsed by the date that the command carries. A standard's date changes, and its suspension ends, only by `CERTIFY`.
-- No instrument whose standard is free and fit is passed over for one with a later deadline. Nor does `NEXT` pass it over for one with the same deadline that was added later. An idle technician whose turn comes gets nothing only if every instrument's standard is out or unfit.
-- Whatever `MORE` answers, the technician keeps their standard. It gives only the first instrument that needs that standard, and gives nothing exactly in the four cases above, going by the date and the state of the line that the command carries.
-- A standard stays on record for good, and an instrument until the technician who has it reports it done, or the desk withdraws it.
-- An instrument can be withdrawn exactly when it's on record and not on a bench. It then isn't handed out unless the desk adds it again, which no `REDO` does, and no bench, standard or other instrument changes.
-- An accepted `DONE` becomes its instrument's job, and the newest. Another job is forgotten only if it's the oldest of 200,000, and a `REDO` that would have needed it is then refused.
-- A `REDO` is refused only for an unknown standard, a dropped job or lack of room. Otherwise it suspends the standard, every instrument that it should call back is on record and due by the deadline, and no other changes. One that was on record changes only by getting an earlier deadline, and the rest rank as newly added, oldest job first. Its count is exact.
-- Each command is carried out exactly when the lab's rules allow it, and otherwise changes nothing. It touches no other technician's bench. The desk may add any new name within the limits, if an instrument's standard is on record.
-- The count of days is the difference between two calendar dates, is negative exactly when the deadline is the earlier one, and is lower for an earlier deadline.
-- A page of the queue is in order, and has only instruments that aren't on a bench. If the queue fits on one page, none is missing.
+The proofs begin once a request is parsed, and trust Stet's libraries, such as server/state_machine, which does the saving. Reading today's date is only tested, and so is passing each saved change and its date to the lab's rules.
+
+**Handing out** (src/lab.stet, src/calendar.stet and `apply` in src/records.stet)
+- No instrument is on two benches. One that's on a bench has its own standard there with it, and stays until that technician reports it done or puts it back.
+- An instrument is handed out only if its standard is free, or for `MORE` is already that technician's. The standard stays theirs until they return it.
+- No instrument is handed out, or accepted as done, while its standard is suspended or lapsed. Only `CERTIFY` changes a standard's date or ends its suspension.
+- No instrument whose standard is free and fit is passed over for one with a later deadline. Among equal deadlines, `NEXT` gives the one that was added first.
+- When a technician's turn comes, they get nothing only if every instrument's standard is out or unfit.
+- `MORE` gives only the first instrument that needs the technician's standard, and gives nothing exactly in the four cases under "Keeping a standard for a batch". Either way, they keep the standard.
+- The count of days is the difference between two calendar dates. It's negative exactly when the instrument is overdue, and is lower for an earlier deadline.
+
+**The records** (the same files, and src/history.stet)
+- The desk may add any new name within the limits, as long as an instrument's standard is on record.
+- A standard stays on record for good. An instrument stays until its technician reports it done, or the desk withdraws it.
+- An instrument can be withdrawn exactly when it's on record and not on a bench. That changes no bench, standard or other instrument. It then isn't handed out, even after a `REDO`, unless the desk adds it again.
+- An accepted `DONE` is remembered as the newest job, in place of that instrument's last one. Any other job is forgotten only if it's the oldest of 200,000, and a `REDO` that would have needed it is then refused.
+- A `REDO` is refused only for an unknown standard, a forgotten job or lack of room. Otherwise it suspends the standard, calls back exactly the instruments that it should, and counts them correctly.
+- Each instrument that's called back is on record and due by the deadline. If it was on record already, only its deadline can change, to an earlier one. The rest rank as newly added, oldest job first.
+- Every other change is accepted exactly when the lab's rules allow it. A change that they refuse leaves the records as they were. What one technician does never touches another's bench.
+- The queue is sorted by deadline, and has only instruments that aren't on a bench. If it fits on one page, none is missing. That `QUEUE` shows it this way is only tested.
 
 **The line** (src/line.stet and src/floor.stet)
-- First come, first served: a technician joins at the back, nobody gets ahead of them, and they keep that place until their wait ends. The server only asks for an instrument for the technician who is first, or for a `MORE` that found the line empty. `MORE` takes no place in line.
-- A name that's signed in can't be signed in again until it's signed out. Once a `HELLO` is accepted, no request signs that name out, whether it's accepted or refused, and nor does anything between two requests.
+- A technician joins at the back, and nobody gets ahead of them for as long as they wait.
+- An instrument only goes to the technician who is first in line, or to a `MORE` that found the line empty. `MORE` takes no place in line.
+- A name that's signed in can't be signed in again. Once a `HELLO` is accepted, the name stays signed in through every request on that connection, accepted or refused, and between them.
 
 **A request** (src/talk.stet)
-- A request makes no change to the records but the one that it asks for, and a connection only acts as the technician who signed in on it.
-- A report or a `MORE` carries a date that was read during that request, and a hand-out from the line one that was read on that turn, however long the wait was.
+- The change that a request asks for is made with the names and dates that it gave. That it changes nothing else, and that a listing changes nothing at all, is only tested.
+- A connection only acts as the technician who signed in on it.
+- `DONE` and `MORE` go by the date when the server handles them. `NEXT` goes by the date when the technician's turn comes, however long they waited.
 - A change is only answered with `OK` once it's saved. A technician is then told the bench that was saved, with the instrument's own name, standard and deadline.
-
-These proofs begin once a request is parsed, and stop at Stet's libraries. They take it that server/state_machine runs `apply` on each command, saves it and gives back its answer.
 
 ## What's checked at run time
 - A saved lab is checked as it's loaded: no instrument is on two benches or without its standard, and the standard of every instrument and bench is on record. Its jobs have to agree with their index.
@@ -121,7 +128,7 @@ These proofs begin once a request is parsed, and stop at Stet's libraries. They 
 - That confirmed changes, including withdrawals, suspensions, jobs and what `MORE` gave, survive hang-ups, crashes, power failures and a bad disk, and that none of those leaves half of a `REDO`.
 - That a snapshot and a log from before `CERTIFY` existed, or from before `MORE`, still open.
 - That every request gets a reply, that an `ERR` gives the right reason, and that nothing has changed unless it's `ERR unsure`.
-- What the desk is shown: the text of the listings, their totals, which instruments are on each page of a longer queue, the lists of standards, certificates and jobs, and the count of those waiting.
+- What the desk is shown: the rows, order and total of each listing, its pages, and the count of those waiting.
 - Parsing, ignoring lines with no words, and today's date in the lab's time zone.
 - The parts together: src/talk.tests compares the server's replies with a plain model's, through hang-ups, restarts and changes of date.
 - The largest lab, which test/run.stet puts through the built server.
