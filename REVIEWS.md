@@ -64,3 +64,35 @@ These come from the server library.
 - If the server is killed just after a start with `DATA_NEW_RULES=1`, it needs that setting once more. A second later it doesn't. Nothing is lost.
 - If the data folder is moved away and replaced by a copy while the server runs, it goes on saving to the one that was moved, with no warning. After a restart, the changes since the copy are missing.
 - With 64 MB of memory and 100,000 long names, it can't save a snapshot, and says so in its log. It still serves, and restarts with everything.
+
+## 2027-01-07: a third review, of what the second didn't try
+The code is the same as at the second review, so its slow import is still open. I ran the release build on real sockets, and tried:
+- Five technicians and two desks at once, through 576 spells of failing or slow syncs, writes and reads, many ending in a kill or a stop. Of 221,988 confirmed instruments, none was lost or done twice, and no `ERR try_later` changed anything.
+- Eleven minutes of silence from desks, waiters and technicians at work, a server frozen for two minutes, and 4,000 hang-ups that were each followed at once by `HELLO`.
+- Floods of blank lines and listings beside a working technician, every connection slot in use, and imports that are piped in, have a bad line, or meet a slow disk.
+- Data folders behind links or inside each other, each data file removed, replaced or emptied while in use, and a copy taken across a snapshot.
+- Mistyped and unusual time zones, the years 0000 and 9999, and names that look like URLs.
+- A full history, a full queue and 10,000 standards together, and memory limits from 64 MB to 2 GB.
+
+### Bugs
+I found no wrong answer and no lost data, and one crash.
+
+1. **With a full history, the server crashes in the 500 MB that README.md says it needs.**
+   - Input: start it with `STET_MEMORY=500M`. One technician does 200,000 jobs on one standard, as `INSTRUMENT`, `NEXT`, `DONE` and `RETURN`, with every name 64 characters long and each instrument's different. The queue is then empty. Send SIGTERM, or go on doing jobs.
+   - Right answer: it goes on serving, and SIGTERM stops it cleanly, so that it can be upgraded. README.md says that a full history "needs about 500 MB of memory with the longest names".
+   - What happened: SIGTERM ended it with exit code 101 and `task stopped: Memory`. When I went on doing jobs instead, from a cleanly saved full history, it died the same way after a minute and 71,212 jobs, and cut off its callers with no reply. The next two starts each died within two seconds. The third stayed up, and a new build refused to start on that folder. Every confirmed job was still there.
+   - Other limits: SIGTERM crashed it at each limit that I tried from 450 to 550 MB, and not at 600. With 100,000 instruments queued as well, it crashed at 600 and 650 MB, and not at 700. Starting with 700 MB brought the crashed folder back to normal.
+   - With that full queue, 500 MB doesn't crash it, but isn't enough either. SIGTERM exits with 0 but logs `couldn't save a last snapshot`, and a new build then exits with 2, though it was stopped as README.md says. slow/full_history.py logs the same under `STET_MEMORY=500M`, and still prints `passed`.
+
+### For the owner to decide
+I tried each of these. They follow the tickets, NOTES.md or README.md, but could hurt a user.
+- **Withdrawing next year's recall hides this year's bad work.** `a` was done on `volt`, added again for 2028, and withdrawn. `REDO volt` said `OK 0`, and when `a` was added once more, it was due in 2028 like any other. `REDO` could say how many it skipped.
+- **A `REDO` with its two dates swapped can look like good news.** `REDO volt 2027-01-15 2027-01-01` said `OK 0`, though `volt` had been used that day. A `since` that's in the future could be refused.
+- **Sending an old `CERTIFY` again ends a suspension.** After `REDO volt`, I repeated the `CERTIFY` from before it, and the work that was called back went straight out on the same standard. Sending yesterday's list of certificates again would do that. Ending a suspension could be a request of its own.
+- **`REDO` misses work that was done while the date was set back.** `a` was done on the 8th, and then `b` with the date back on the 7th. A `REDO` from the 8th called back only `a`. It could take every job after the first that it calls back.
+- **A file's last line is dropped if it has no newline.** I piped in 60,000 instruments, and got 59,999 `OK`s and no error. That line could get an `ERR`.
+
+### Seen, and not counted as bugs
+- Each line of an import waits for its own sync. With 5 ms added to each sync, 2,000 instruments took 12 seconds, so 100,000 would take about ten minutes on such a disk.
+- With a hard limit of 1,024 open files, 704 waiting technicians took every slot, and the desk got `ERR try_later` until one hung up. That's the server library's way of holding off callers.
+- With 64 MB and long names, 80,000 remembered jobs fill the memory. `INSTRUMENT` and `REDO` then get `ERR try_later` even with an empty queue, and after a restart.
