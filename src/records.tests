@@ -66,3 +66,28 @@ test "a snapshot with certificates and jobs opens, and its log leads to the same
   expect saved.history.jobs.keys() == ["a"]
   expect bytes.encode(replay(dated_log)) == bytes.encode(saved)
 }
+
+// ## Before a REDO had a date
+
+// Today's rules would refuse the second REDO and the DONE, but both were confirmed.
+const redo_log: List<Text> = [
+  "830000bd30ebd902e0c1fbec44766f6c74",                    // STANDARD volt
+  "830000bd30ebd902e0c1fbec436f686d",                      // STANDARD ohm
+  "830000bd30ebd902e0c3d611416244766f6c74195c51",          // INSTRUMENT b volt 2027-01-10
+  "830000bd30ebd902195951c1831d43616e6e",                  // Ann's NEXT
+  "830000bd30ebd902e0c32f6a44766f6c74195351196151",        // REDO volt 2027-01-01 2027-01-15
+  "830000bd30ebd902e0c2649144766f6c7419c652",              // CERTIFY volt 2028-01-07
+  "830000bd30ebd902e0c32f6a436f686d197251198051",          // REDO ohm 2027-02-01 2027-02-15
+  "830000bd30ebd902195951c2502d43616e6ec142db4162",        // Ann's DONE b
+  "830000bd30ebd902195951c2502d43616e6ec178a544766f6c74",  // Ann's RETURN volt
+]
+
+const redo_snapshot = "879c388b5d156159a095b7aecbc9de61436f686d6244766f6c7419c6526244766f6c74436f686d600186b81a9661177ce5d75fe97af40060606200416201624162852b0881545761766b5ecb19595144766f6c7441620043616e6e60"
+
+test "a log whose REDOs have no date keeps every change that was confirmed" {
+  saved = bytes.try_decode<Lab>(unhex(redo_snapshot)) else panic("the snapshot doesn't open")
+  expect saved.history.jobs.keys() == ["b"] and saved.instruments.is_empty()
+  expect saved.loans.is_empty()
+  expect saved.fit_through.keys() == ["volt"] and saved.suspended.keys() == ["ohm"]
+  expect bytes.encode(replay(redo_log)) == bytes.encode(saved)
+}
