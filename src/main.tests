@@ -909,6 +909,34 @@ test "what was withdrawn stays withdrawn through a restart and a REDO, until it'
   })
 }
 
+// ## Starting over
+
+test "work that was on the bench at a REDO has to start over, even after a CERTIFY and a restart" {
+  with_lab(() => {
+    stock(["INSTRUMENT b volt 2027-01-10"])
+    expect send("ann", "NEXT") == "OK working b volt 2027-01-10 3"
+    expect send("desk", "REDO volt 2027-01-01 2027-01-09") == "OK 0"
+    expect send("bob", "DONE b") == "ERR not_yours"
+    expect send("ann", "DONE b") == "ERR start_over"
+
+    stock(["CERTIFY volt 2028-01-07"])
+    match each(0..3) {
+      0 => kill()
+      1 => power_loss()
+      else => send_sigterm()
+    }
+
+    start([])
+    expect send("again", "HELLO ann") == "OK working b volt 2027-01-10 3"
+    expect send("again", "DONE b") == "ERR start_over"
+    expect send("later", "TRACE volt") == "OK 0 of 0"
+
+    expect send("again", "PUTBACK b") == "OK holding volt"
+    expect send("again", "MORE volt") == "OK working b volt 2027-01-10 3"
+    expect send("again", "DONE b") == "OK holding volt"
+  })
+}
+
 // ## Keeping a standard for the next instrument
 
 // The desk adds the instruments, and Ann is given the one called a.
