@@ -35,7 +35,8 @@ pub data Model {
   out: List<(Reference, Person)> = [],
   entries: List<Entry> = [],
   jobs: List<Work> = [],
-  withdrawn: List<Item> = [],  // These haven't been added again.
+  withdrawn: List<Item> = [],          // These haven't been added again.
+  under_way_at_redo: List<Item> = [],  // These haven't been handed out again.
 }
 
 fn Model.knows(self, reference: Reference) -> Bool {
@@ -66,6 +67,13 @@ pub fn Model.next(self) -> Entry? {
 fn Model.position_on_bench(self, person: Person, item: Item) -> Int {
   @entries.find_where(entry => entry.item == item and entry.holder == person)
     else fail Refusal.not_yours
+}
+
+fn Model.give(edit self, person: Person, item: Item) {
+  @under_way_at_redo.retain(other => other != item)
+  for edit entry in @entries {
+    if entry.item == item { entry.holder = person }
+  }
 }
 
 pub fn Model.to_call_back(self, reference: Reference, since: Offset) -> List<Item> {
@@ -99,6 +107,8 @@ pub fn Model.run(edit self, step: Step) {
     :suspend(reference) => @certificates[@position_of(reference)].is_suspended = true
     :redo(reference, since, deadline) => {
       @run(:suspend(reference))
+      under_way = @entries.filter(entry => entry.needs == reference and entry.holder is not none)
+      @under_way_at_redo += under_way.map(entry => entry.item)
       for item in @to_call_back(reference, since) {
         if edit @entries.first_where(entry => entry.item == item) is some(entry) {
           entry.deadline = min(entry.deadline, deadline)
@@ -112,9 +122,7 @@ pub fn Model.run(edit self, step: Step) {
       next = @next() else return
       @shelf.retain(reference => reference != next.needs)
       @out.push((next.needs, person))
-      for edit entry in @entries {
-        if entry.item == next.item { entry.holder = person }
-      }
+      @give(person, next.item)
     }
     :more(person, reference) => {
       if not @out.has((reference, person)) { fail Refusal.not_yours }
@@ -125,12 +133,11 @@ pub fn Model.run(edit self, step: Step) {
       )
       next = doable.first_where(entry => entry.needs == reference) else return
       if next.deadline != doable[0].deadline { return }
-      for edit entry in @entries {
-        if entry.item == next.item { entry.holder = person }
-      }
+      @give(person, next.item)
     }
     :finish(person, item) => {
       at = @position_on_bench(person, item)
+      if @under_way_at_redo.has(item) { fail Refusal.start_over }
       if not @is_fit(@entries[at].needs) { fail Refusal.unfit }
       @jobs.retain(job => job.item != item)
       @jobs.push(Work { item, used: @entries.remove(at).needs, person, day: @today })

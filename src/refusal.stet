@@ -15,5 +15,6 @@ pub type Refusal =
   | unfinished     // The standard's instrument is still on the bench.
   | no_instrument  // The lab has no unfinished instrument by that name.
   | on_bench       // The instrument is on a bench, and its technician has to put it back first.
+  | start_over     // The work began before a REDO of its standard, so it has to be put back.
   | unfit          // The instrument's standard is lapsed or suspended, so the work doesn't count.
   | too_old        // A job that might have to be redone has been dropped to make room.
