@@ -19,6 +19,7 @@ The ticket for `MORE` doesn't mention rules 1 and 2 below, so they still hold fo
 11. A `REDO` happens whole or not at all, even through a power failure. Once it's confirmed, every instrument that it should call back is on record and due by that deadline, and no other has changed.
 12. Whatever `MORE` answers, I still have my standard, and I'm never given an instrument that needs a different one.
 13. An instrument that `MORE` has confirmed is still on my bench after a hang-up, a restart or a power failure.
+14. Work that I began on a standard before its `REDO` is never accepted as done afterwards, even after a `CERTIFY` or a restart.
 
 ## Other rules
 - Instruments with the same deadline go out in the order that they were added, and one that's put back keeps its rank. But `MORE` passes over one with the same deadline that needs another standard.
@@ -36,7 +37,8 @@ The ticket for `MORE` doesn't mention rules 1 and 2 below, so they still hold fo
 - If the clock is set back to a day on which a standard was fit, it's fit again, and those who are waiting are served within a second or so. Jobs stay in the order that their `DONE`s were accepted, whatever their dates.
 - A job that's replaced by the same instrument's next one takes no room among the 200,000, and doesn't count as dropped.
 - A dropped job gives `ERR too_old` for good, even if its instrument was withdrawn or has been done again.
-- A `DONE` of someone else's instrument gets `ERR not_yours`, even if its standard is unfit.
+- A `DONE` is refused with the first that applies of `not_yours`, `start_over` and `unfit`.
+- A `REDO` that was saved before the server had `ERR start_over` makes nobody start over.
 - There are no passwords, so whoever reaches the port can act as the front desk, or as any technician who isn't connected.
 - Names are compared exactly, so `dmm-7` and `DMM-7` are two instruments.
 - A connection that hasn't said `HELLO` is closed after ten silent minutes. A technician's isn't, though one that has died is dropped within about three minutes, and their name is in use until then. A break in the network of over a minute or so can drop a live one too.

@@ -82,6 +82,8 @@ The lab remembers each instrument's latest job: its standard, its technician and
 - One that isn't on record is added with that standard and deadline, oldest job first. If that would pass the limit of 100,000, the answer is `ERR full`.
 - One that's on record, even on a bench, takes the deadline if it's earlier than its own, and is otherwise left as it is.
 
+Work that's on a bench with that standard when a `REDO` is accepted has to start over, whatever `since` is. It stays on the bench, and isn't counted unless its last job is called back too. Its `DONE` gets `ERR start_over`, even after a `CERTIFY`, until it has been put back and handed out again. A lapse, a `SUSPEND` or a refused `REDO` makes nobody start over.
+
 **Only the newest 200,000 jobs are remembered.** If one on that standard from `since` or later was dropped to make room, `REDO` gets `ERR too_old`, and `TRACE` no longer shows it. A refused `REDO` doesn't suspend, so send `SUSPEND` too. Work from before the server had `TRACE` was never remembered, and no error says so.
 
 ## What's proved
@@ -102,6 +104,7 @@ The proofs begin once a request is parsed, and trust Stet's libraries, such as s
 - An instrument can be withdrawn exactly when it's on record and not on a bench. That changes no bench, standard or other instrument. It then isn't handed out, even after a `REDO`, unless the desk adds it again.
 - An accepted `DONE` is remembered as the newest job, in place of that instrument's last one. Any other job is forgotten only if it's the oldest of 200,000, and a `REDO` that would have needed it is then refused.
 - A `REDO` is refused only for an unknown standard, a forgotten job or lack of room. Otherwise it suspends the standard, calls back exactly the instruments that it should, and counts them correctly.
+- Work that's on a bench at a `REDO` of its standard is never accepted as done. It stays there until it's put back, and nothing but that `REDO` makes anyone start over.
 - Each instrument that's called back is on record and due by the deadline. If it was on record already, only its deadline can change, to an earlier one. The rest rank as newly added, oldest job first.
 - Every other change is accepted exactly when the lab's rules allow it. A change that they refuse leaves the records as they were. What one technician does never touches another's bench.
 - The queue is sorted by deadline, and has only instruments that aren't on a bench. If it fits on one page, none is missing. That `QUEUE` shows it this way is only tested.
@@ -114,7 +117,7 @@ The proofs begin once a request is parsed, and trust Stet's libraries, such as s
 **A request** (src/talk.stet)
 - The change that a request asks for is made with the names and dates that it gave. That it changes nothing else, and that a listing changes nothing at all, is only tested.
 - A connection only acts as the technician who signed in on it.
-- `DONE` and `MORE` go by the date when the server handles them. `NEXT` goes by the date when the technician's turn comes, however long they waited.
+- `DONE`, `MORE` and `REDO` go by the date when the server handles them. `NEXT` goes by the date when the technician's turn comes, however long they waited.
 - A change is only answered with `OK` once it's saved. A technician is then told the bench that was saved, with the instrument's own name, standard and deadline.
 
 ## What's checked at run time
@@ -125,8 +128,8 @@ The proofs begin once a request is parsed, and trust Stet's libraries, such as s
 - That a technician joins the line as soon as `NEXT` is read, is woken when it's their turn and there's work, even by `CERTIFY` or a clock that's set back, and leaves it on hanging up.
 - That a technician who misses out to a withdrawal or a suspension goes on waiting, in the same place.
 - That a name is free again once its connection ends.
-- That confirmed changes, including withdrawals, suspensions, jobs and what `MORE` gave, survive hang-ups, crashes, power failures and a bad disk, and that none of those leaves half of a `REDO`.
-- That a snapshot and a log from before `CERTIFY` existed, or from before `MORE`, still open.
+- That confirmed changes, including withdrawals, suspensions, jobs, who has to start over and what `MORE` gave, survive hang-ups, crashes, power failures and a bad disk, and that none of those leaves half of a `REDO`.
+- That a snapshot and a log from before `CERTIFY`, `MORE` or `ERR start_over` existed still open.
 - That every request gets a reply, that an `ERR` gives the right reason, and that nothing has changed unless it's `ERR unsure`.
 - What the desk is shown: the rows, order and total of each listing, its pages, and the count of those waiting.
 - Parsing, ignoring lines with no words, and today's date in the lab's time zone.

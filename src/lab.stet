@@ -31,7 +31,11 @@ pub spec fn Instrument.is_ahead_of(self, other: Instrument) -> Bool {
 }
 
 // A standard that's out on a bench. `instrument` is none once that has been finished or put back.
-pub data Loan { technician: Technician, instrument: InstrumentName? }
+pub data Loan {
+  technician: Technician,
+  instrument: InstrumentName?,
+  must_start_over: Bool = false,  // The instrument was already there at a REDO of the standard.
+}
 
 // What one technician has.
 pub type Bench = idle | working(Instrument) | holding(StandardName)
@@ -39,8 +43,9 @@ pub type Bench = idle | working(Instrument) | holding(StandardName)
 // Work is only done on a standard that's fit.
 pub type Fitness = fit | lapsed | suspended
 
-// The date of a hand-out or a report. It's none only in a log from before standards had dates. No
-// standard with a date counts as fit then, and no job is remembered.
+// The date of a hand-out, a report or a REDO. It's none only in a log from before that command had
+// one, which has to lead to what was confirmed then. So no standard with a date counts as fit, no
+// job is remembered, and a REDO only suspends and calls back.
 pub type Today = time.Date?
 
 // `instruments` has all that aren't finished or withdrawn, even those on a bench, so one that's put
@@ -65,6 +70,8 @@ pub type Lab {
   claim every standard, loan in @loans {
     if loan.instrument is some(name) { @instruments.get(name)?.standard == standard }
   }
+
+  claim every _, loan in @loans { loan.instrument is not none or not loan.must_start_over }
 
   // **No instrument is on two benches,** and no technician has two standards.
   // allow(slow-guard): It's only tested at startup, and there's at most one loan for each standard.
@@ -94,13 +101,28 @@ pub type Lab {
 
   // **An instrument stays on its bench until it's finished or put back.**
   claim every method except [finish, put_back] {
-    every standard, loan in old @loans { loan.instrument is none or @loans.get(standard) == loan }
+    every standard, loan in old @loans {
+      loan.instrument is none or @loans.get(standard)?.instrument == loan.instrument
+    }
+  }
+
+  // **Work that has to start over stays so, and on its bench, until it's put back.**
+  claim every method except [put_back] {
+    every standard, loan in old @loans { not loan.must_start_over or @loans.get(standard) == loan }
+  }
+
+  // **Only a REDO makes anyone start over.**
+  claim every method except [redo] {
+    every standard, loan in @loans {
+      not loan.must_start_over or (old @loans).get(standard) == loan
+    }
   }
 
   // **Nothing gets onto a bench unless it's handed out.**
   claim every method except [hand_out, hand_out_more] {
     every standard, loan in @loans {
-      (old @loans).has(standard) and (loan.instrument is none or (old @loans).get(standard) == loan)
+      (old @loans).get(standard) is some(was)
+        and (loan.instrument is none or was.instrument == loan.instrument)
     }
   }
 
@@ -385,10 +407,8 @@ pub fn Lab.hand_out(edit self, technician: Technician, today: Today) -> Instrume
 // The standard of an instrument that's on this technician's bench.
 fn Lab.standard_in_use(self, technician: Technician, name: InstrumentName) -> StandardName {
   instrument = @instruments.get(name) else fail Refusal.not_yours
-  if @loans.get(instrument.standard) != Loan { technician, instrument: name } {
-    fail Refusal.not_yours
-  }
-
+  loan = @loans.get(instrument.standard) else fail Refusal.not_yours
+  if loan.technician != technician or loan.instrument != name { fail Refusal.not_yours }
   instrument.standard
 }
 
@@ -410,6 +430,7 @@ pub spec fn Lab.accepts_done(
 ) -> Bool {
   @has_on_bench(technician, name)
     and @instruments.get(name) is some(instrument)
+    and @loans.get(instrument.standard)?.must_start_over == false
     and @is_fit(instrument.standard, today)
 }
 
@@ -433,6 +454,7 @@ pub fn Lab.finish(edit self, technician: Technician, name: InstrumentName, today
   }
 
   standard = @standard_in_use(technician, name)
+  if @loans.get(standard)?.must_start_over == true { fail Refusal.start_over }
   if @fitness(standard, today) is not :fit { fail Refusal.unfit }
   @put_back(technician, name)
   @instruments.swap_remove(name)
@@ -604,12 +626,36 @@ spec fn Lab.has_added_oldest_first(self, before: Lab) -> Bool {
   }
 }
 
-// Suspends a standard, and calls back what it was used on from `since`. Returns how many that is.
-pub fn Lab.redo(edit self, standard: StandardName, since: time.Date, deadline: time.Date) -> Size {
+// **Any work on that standard has to start over, and every bench is otherwise as it was `before`.**
+pub spec fn Lab.has_stopped_work(self, before: Lab, standard: StandardName) -> Bool {
+  every other: StandardName {
+    if other == standard and before.loans.get(other) is some(was) and was.instrument is not none {
+      @loans.get(other) == Loan { ..was, must_start_over: true }
+    } else {
+      @loans.get(other) == before.loans.get(other)
+    }
+  }
+}
+
+// Suspends a standard, has any work that's under way on it start over, and calls back what it was
+// used on from `since`. Returns how many it called back.
+pub fn Lab.redo(
+  edit self,
+  standard: StandardName,
+  since: time.Date,
+  deadline: time.Date,
+  today: Today,
+) -> Size {
   claim succeeds == (old self).accepts_redo(standard, since)
   claim if fails { identical(self, old self) }
   claim if succeeds {
     @suspended.has(standard) and @has_called_back(old self, standard, since, deadline)
+  }
+
+  claim if succeeds and today is not none {
+    @has_stopped_work(old self, standard)
+  } else {
+    identical(@loans, old @loans)
   }
 
   claim @keeps_other_certificates(old self, standard)
@@ -664,6 +710,10 @@ pub fn Lab.redo(edit self, standard: StandardName, since: time.Date, deadline: t
       @instruments[name] = Instrument { name, standard, deadline, arrival: @arrivals }
       @arrivals += 1
     }
+  }
+
+  if today is not none and edit @loans.get(standard) is some(loan) {
+    loan.must_start_over = loan.instrument is not none
   }
 
   jobs.size

@@ -129,12 +129,12 @@ test "a REDO that would pass 100,000 instruments is refused, and one that reache
   lab.do_job("b", "volt", today)
   for i in 0..99_999 { lab.add_instrument(InstrumentName("i{i}"), "ohm", deadline) }
 
-  expect lab.redo("volt", today, deadline) fails :full
+  expect lab.redo("volt", today, deadline, today) fails :full
   expect lab.fitness("volt", today) is :fit and lab.queue(0).total == 99_999
 
   lab.withdraw("i0")
-  expect lab.redo("volt", today, deadline) == 2
-  expect lab.redo("volt", today, deadline) == 2  // Those that are on record need no room.
+  expect lab.redo("volt", today, deadline, today) == 2
+  expect lab.redo("volt", today, deadline, today) == 2  // Those that are on record need no room.
   expect lab.queue(0).total == 100_000
 }
 
@@ -147,14 +147,14 @@ test "the newest 200,000 jobs are remembered, and a REDO that needs an older one
     lab.do_job(InstrumentName("i{i}"), "volt", day(if i == 0 { 0 } else { 1 }))
   }
 
-  expect lab.redo("volt", day(0), day(9)) fails :full
+  expect lab.redo("volt", day(0), day(9), day(2)) fails :full
 
   lab.do_job("extra", "ohm", day(2))
   expect lab.trace("volt", 199_998)?.rows.map(job => Text(job.instrument)) == ["i1"]
-  expect lab.redo("volt", day(0), day(9)) fails :too_old
-  expect lab.redo("volt", day(1), day(9)) fails :full
+  expect lab.redo("volt", day(0), day(9), day(2)) fails :too_old
+  expect lab.redo("volt", day(1), day(9), day(2)) fails :full
   expect lab.fitness("volt", day(2)) is :fit
-  expect lab.redo("ohm", day(0), day(9)) == 1
+  expect lab.redo("ohm", day(0), day(9), day(2)) == 1
 }
 
 // ## Against the model
@@ -171,7 +171,7 @@ fn Lab.run(edit self, step: Step, today: time.Date, is_anyone_waiting: Bool) {
     :certify(reference, last_day) => @certify(StandardName(reference.name), day(last_day))
     :suspend(reference) => @suspend(StandardName(reference.name))
     :redo(reference, since, deadline) =>
-      _ = @redo(StandardName(reference.name), day(since), day(deadline))
+      _ = @redo(StandardName(reference.name), day(since), day(deadline), today)
     :withdraw(item) => @withdraw(InstrumentName(item.name))
     :hand_out(person) => _ = @hand_out(Technician(person.name), today)
     :more(person, reference) => @hand_out_more(

@@ -869,9 +869,9 @@ test "bad words are refused before an unknown standard, and an empty REDO still 
     expect send("desk", "REDO volt 2027-01-07 2027-01-15") == "OK 0"
     expect send("desk", "CERTIFICATES") == "OK 2 of 2\nvolt suspended - -\nohm fit - -"
     expect send("bob", "DONE meter") == "ERR not_yours"
-    expect send("ann", "DONE meter") == "ERR unfit"
+    expect send("ann", "DONE meter") == "ERR start_over"
     stock(["CERTIFY volt 2028-01-07"])
-    expect send("ann", "DONE meter") == "OK holding volt"
+    expect send("ann", "DONE meter") == "ERR start_over"
   })
 }
 
@@ -886,7 +886,7 @@ test "when a REDO and a DONE come at once, the work is called back or refused, a
         () => send("desk", "REDO volt 2027-01-07 2027-01-15"),
       ),
     )
-    if to_ann == "ERR unfit" {
+    if to_ann == "ERR start_over" {
       expect to_desk == "OK 0"
     } else {
       expect to_ann == "OK holding volt" and to_desk == "OK 1"
@@ -934,6 +934,14 @@ test "work that was on the bench at a REDO has to start over, even after a CERTI
     expect send("again", "PUTBACK b") == "OK holding volt"
     expect send("again", "MORE volt") == "OK working b volt 2027-01-10 3"
     expect send("again", "DONE b") == "OK holding volt"
+  })
+}
+
+test "a REDO doesn't touch work that's handed out after it, to one who held the standard all along" {
+  with_ann_holding(() => {
+    expect send("desk", "REDO volt 2027-01-07 2027-01-15") == "OK 1"
+    stock(["CERTIFY volt 2028-01-07"])
+    expect send("ann", "MORE volt\nDONE b") == "OK working b volt 2027-01-09 2\nOK holding volt"
   })
 }
 
@@ -1240,6 +1248,21 @@ test "whatever fails, a REDO happens whole or not at all, and is kept once it's 
       "" | "ERR unsure" | "ERR stopping" => expect found == redone or found == untouched
       else => panic("the desk was told {reply}")
     }
+  })
+}
+
+test "whatever fails, work has to start over exactly if its REDO happened" {
+  with_batch(["a volt 2027-01-10"], () => {
+    reply = simulate(() => send("desk", "REDO volt 2027-01-07 2027-01-15"))
+    settle(["ann", "desk"])
+    power_loss()
+    start([])
+
+    has_happened = send("desk", "CERTIFICATES").contains("volt suspended")
+    expect has_happened or reply != "OK 0"
+    stock(["CERTIFY volt 2028-01-07"])
+    expect send("ann", "HELLO ann") == "OK working a volt 2027-01-10 3"
+    expect send("ann", "DONE a") == if has_happened { "ERR start_over" } else { "OK holding volt" }
   })
 }
 

@@ -25,7 +25,8 @@ pub type Command =
 
 pub Command is Bytes
 
-// What the log holds. A technician's command has its date, so that a replay gives the same result.
+// What the log holds. A technician's command and a REDO have their date, so that a replay gives the
+// same result.
 pub data Entry { command: Command, today: Today }
 
 pub Entry is Bytes {
@@ -155,7 +156,25 @@ fn apply(edit state: Lab, command: Command, today: Today) -> Answer {
   claim match command.sender() {
     some(sender) => state.keeps_other_benches(old state, sender)
       and (fails or result == :bench(state.bench(sender)))
-    none => state.loans == old state.loans and (fails or result is not :bench(_))
+    none => fails or result is not :bench(_)
+  }
+
+  // **The desk changes no bench, except that a REDO has the work on its standard start over.**
+  claim if succeeds and command is :redo(standard, _, _) and today is not none {
+    state.has_stopped_work(old state, standard)
+  } else {
+    command.sender() is not none or state.loans == old state.loans
+  }
+
+  // **That work never becomes a job, whatever follows.** It only leaves its bench by being put
+  // back.
+  claim every standard, loan in old state.loans {
+    if loan.must_start_over and loan.instrument is some(name) {
+      state.instruments.has(name)
+        and not (succeeds and command is :report(_, :finished(done)) and done == name)
+        and (state.loans.get(standard) == loan
+          or command == :report(loan.technician, :put_back(name)))
+    }
   }
 
   // **A standard stays with its technician unless they sent its return.**
@@ -206,7 +225,7 @@ fn apply(edit state: Lab, command: Command, today: Today) -> Answer {
   // **Nothing gets onto a bench, or is accepted as done, while its standard is unfit.**
   claim every standard, loan in state.loans {
     loan.instrument is none
-      or (old state).loans.get(standard) == loan
+      or (old state).loans.get(standard)?.instrument == loan.instrument
       or (old state).is_fit(standard, today)
   }
 
@@ -237,7 +256,7 @@ fn apply(edit state: Lab, command: Command, today: Today) -> Answer {
       state.suspend(standard)
       :done
     }
-    :redo(standard, since, deadline) => :called_back(state.redo(standard, since, deadline))
+    :redo(standard, since, deadline) => :called_back(state.redo(standard, since, deadline, today))
     :hand_out(technician) => {
       _ = state.hand_out(technician, today)
       :bench(state.bench(technician))
@@ -305,12 +324,21 @@ pub fn suspend(standard: StandardName) {
 }
 
 // Returns how many instruments were called back.
-pub fn redo(standard: StandardName, since: time.Date, deadline: time.Date) -> Size {
-  claim before execute(command, _) { command == :redo(standard, since, deadline) }
+pub fn redo(
+  standard: StandardName,
+  since: time.Date,
+  deadline: time.Date,
+  today: time.Date,
+) -> Size {
+  claim before execute(command, day) {
+    command == :redo(standard, since, deadline) and day == today
+  }
+
   claim execute.calls.size == 1
   claim if succeeds { execute returned :called_back(result) }
 
-  :called_back(count) = execute(:redo(standard, since, deadline)) else panic("a REDO gets a count")
+  answer = execute(:redo(standard, since, deadline), today)
+  :called_back(count) = answer else panic("a REDO gets a count")
   count
 }
 

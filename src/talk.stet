@@ -118,8 +118,9 @@ fn respond(
     request == :report(news) and (old session)?.badge.technician == technician
   }
 
-  // **A report or a MORE goes by a date that was read during this request.**
+  // **A report, a MORE or a REDO goes by a date that was read during this request.**
   claim before records.report(_, _, today) { last calendar.today(lab_zone) returned today }
+  claim before records.redo(_, _, _, today) { last calendar.today(lab_zone) returned today }
   claim before records.hand_out_more(_, _, _, today) {
     last calendar.today(lab_zone) returned today
   }
@@ -132,7 +133,7 @@ fn respond(
   claim before records.withdraw(name) { request == :withdraw(name) }
   claim before records.certify(standard, last_day) { request == :certify(standard, last_day) }
   claim before records.suspend(standard) { request == :suspend(standard) }
-  claim before records.redo(standard, since, deadline) {
+  claim before records.redo(standard, since, deadline, _) {
     request == :redo(standard, since, deadline)
   }
 
@@ -228,7 +229,10 @@ fn respond(
       records.suspend(standard)
       "OK"
     }
-    :redo(standard, since, deadline) => "OK {records.redo(standard, since, deadline)}"
+    :redo(standard, since, deadline) => {
+      count = records.redo(standard, since, deadline, calendar.today(lab_zone))
+      "OK {count}"
+    }
     :list_queue(skip) => replies.queue(records.queue(skip), calendar.today(lab_zone))
     :list_standards(skip) => replies.standards(records.standards(skip))
     :list_certificates(skip) => {
