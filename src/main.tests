@@ -909,6 +909,34 @@ test "what was withdrawn stays withdrawn through a restart and a REDO, until it'
   })
 }
 
+test "a REDO from a day that hasn't come is refused, but one with a past deadline isn't" {
+  with_lab(() => {
+    finish("ann", "volt", ["a"])
+    for (request, reply) in [
+      ("REDO volt 2027-01-15 2027-01-01", "ERR in_future"),
+      ("REDO amp 2027-01-08 2027-01-15", "ERR in_future"),
+      ("REDO volt 2027-01-08 soon", "ERR bad_date"),
+      ("REDO µV 2027-01-08 2027-01-15", "ERR bad_name"),
+      ("CERTIFICATES", "OK 2 of 2\nvolt fit - -\nohm fit - -"),
+      ("REDO volt 2027-01-07 2027-01-01", "OK 1"),
+      ("QUEUE", "OK 1 of 1\na volt 2027-01-01 -6"),
+    ] {
+      expect send("desk", request) == reply
+    }
+  })
+}
+
+test "a REDO goes by the lab's own date, and one that was refused stays so on a later day" {
+  with_lab(() => {
+    expect send("desk", "REDO volt 2027-01-08 2027-01-15") == "ERR in_future"
+    set_clock("2027-01-07T15:00:00Z")
+    kill()
+    start(["TZ=JST-9"])
+    expect send("tokyo", "CERTIFICATES") == "OK 2 of 2\nvolt fit - -\nohm fit - -"
+    expect send("tokyo", "REDO volt 2027-01-08 2027-01-15") == "OK 0"
+  })
+}
+
 // ## Starting over
 
 test "work that was on the bench at a REDO has to start over, even after a CERTIFY and a restart" {
@@ -934,6 +962,26 @@ test "work that was on the bench at a REDO has to start over, even after a CERTI
     expect send("again", "PUTBACK b") == "OK holding volt"
     expect send("again", "MORE volt") == "OK working b volt 2027-01-10 3"
     expect send("again", "DONE b") == "OK holding volt"
+  })
+}
+
+test "a SUSPEND, a refused REDO or a REDO of another standard makes nobody start over" {
+  with_lab(() => {
+    finish("ann", "volt", ["c"])
+    stock(["INSTRUMENT c ohm 2027-06-01", "INSTRUMENT b volt 2027-07-01"])
+    expect send("bob", "NEXT") == "OK working c ohm 2027-06-01 145"
+    expect send("ann", "NEXT") == "OK working b volt 2027-07-01 175"
+    stock(["SUSPEND volt"])
+    expect send("desk", "REDO volt 2027-01-08 2027-01-15") == "ERR in_future"
+    expect send("ann", "DONE b") == "ERR unfit"
+    stock(["CERTIFY volt 2028-01-07"])
+    expect send("ann", "DONE b") == "OK holding volt"
+
+    expect send("desk", "REDO volt 2027-01-07 2027-01-15") == "OK 2"
+    expect send("bob", "DONE c") == "OK holding ohm"
+    stock(["CERTIFY volt 2028-01-07"])
+    expect send("ann", "MORE volt") == "OK working b volt 2027-01-15 8"
+    expect send("ann", "DONE b") == "OK holding volt"
   })
 }
 
