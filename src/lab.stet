@@ -584,11 +584,12 @@ pub spec fn Lab.count_called_back(self, standard: StandardName, since: time.Date
   @history.jobs.values().count(job => @calls_back(job.instrument, standard, since))
 }
 
-pub spec fn Lab.accepts_redo(self, standard: StandardName, since: time.Date) -> Bool {
+pub spec fn Lab.accepts_redo(self, standard: StandardName, since: time.Date, today: Today) -> Bool {
   additions = @history.jobs.values().count(
     job => @calls_back(job.instrument, standard, since) and not @instruments.has(job.instrument)
   )
-  @standards.has(standard)
+  (if today is some(day) { since <= day })
+    and @standards.has(standard)
     and not @history.has_dropped(standard, since)
     and @instruments.size + additions <= 100_000
 }
@@ -646,7 +647,7 @@ pub fn Lab.redo(
   deadline: time.Date,
   today: Today,
 ) -> Size {
-  claim succeeds == (old self).accepts_redo(standard, since)
+  claim succeeds == (old self).accepts_redo(standard, since, today)
   claim if fails { identical(self, old self) }
   claim if succeeds {
     @suspended.has(standard) and @has_called_back(old self, standard, since, deadline)

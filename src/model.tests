@@ -106,6 +106,7 @@ pub fn Model.run(edit self, step: Step) {
     }
     :suspend(reference) => @certificates[@position_of(reference)].is_suspended = true
     :redo(reference, since, deadline) => {
+      if since > @today { fail Refusal.in_future }
       @run(:suspend(reference))
       under_way = @entries.filter(entry => entry.needs == reference and entry.holder is not none)
       @under_way_at_redo += under_way.map(entry => entry.item)

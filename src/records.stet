@@ -101,7 +101,7 @@ spec fn Command.is_allowed(self, state: Lab, today: Today) -> Bool {
     :add_instrument(name, standard, _) => state.accepts_instrument(name, standard)
     :withdraw(name) => state.accepts_withdrawal(name)
     :certify(standard, _) | :suspend(standard) => state.standards.has(standard)
-    :redo(standard, since, _) => state.accepts_redo(standard, since)
+    :redo(standard, since, _) => state.accepts_redo(standard, since, today)
     :hand_out(technician) => state.is_idle(technician)
     :report(technician, :finished(name)) => state.accepts_done(technician, name, today)
     :report(technician, :put_back(name)) => state.has_on_bench(technician, name)

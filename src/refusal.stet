@@ -4,6 +4,7 @@ pub type Refusal =
   | bad_name       // A name is too long, or isn't printable ASCII.
   | bad_date       // A date isn't a calendar date in the form 2027-01-31.
   | bad_number     // A listing's starting point isn't a whole number.
+  | in_future      // A REDO's first date is after today, so its two dates may be swapped.
   | no_standard    // The lab has no standard by that name.
   | exists         // The lab already has one by that name.
   | full           // The lab has reached its limit for these.
