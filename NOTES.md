@@ -33,12 +33,13 @@ The ticket for `MORE` doesn't mention rules 1 and 2 below, so they still hold fo
 - The desk can withdraw any instrument that isn't on a bench, even while its standard is out. That changes no bench, no standard, no other instrument's rank and nobody's place in line. The desk can't remove a standard, or edit an instrument other than by `REDO`.
 - A finished or withdrawn instrument is off the records, apart from its latest job, and doesn't count toward the limit. Its name can be added again, with any deadline, and then ranks as newly added.
 - An instrument whose standard is unfit keeps its rank, and those who are waiting keep their places. `CERTIFY`, `SUSPEND` and `REDO` take nothing off a bench.
-- A hand-out or a `DONE` goes by the date on which the server sends it to be saved, even if a slow disk holds the reply until after midnight.
+- A hand-out, a `DONE` or a `REDO` goes by the date on which the server sends it to be saved, even if a slow disk holds the reply until after midnight.
 - If the clock is set back to a day on which a standard was fit, it's fit again, and those who are waiting are served within a second or so. Jobs stay in the order that their `DONE`s were accepted, whatever their dates.
 - A job that's replaced by the same instrument's next one takes no room among the 200,000, and doesn't count as dropped.
 - A dropped job gives `ERR too_old` for good, even if its instrument was withdrawn or has been done again.
 - A `DONE` is refused with the first that applies of `not_yours`, `start_over` and `unfit`.
-- A `REDO` that was saved before the server had `ERR start_over` makes nobody start over.
+- A `REDO` is refused with the first that applies of `bad_name`, `bad_date`, `in_future`, `no_standard`, `too_old` and `full`.
+- A `REDO` that was saved before the server had `ERR start_over` makes nobody start over, and stands even if its `since` was in the future.
 - There are no passwords, so whoever reaches the port can act as the front desk, or as any technician who isn't connected.
 - Names are compared exactly, so `dmm-7` and `DMM-7` are two instruments.
 - A connection that hasn't said `HELLO` is closed after ten silent minutes. A technician's isn't, though one that has died is dropped within about three minutes, and their name is in use until then. A break in the network of over a minute or so can drop a live one too.

@@ -678,6 +678,7 @@ pub fn Lab.redo(
 
   claim @has_added_oldest_first(old self)
 
+  if today is some(day) and day < since { fail Refusal.in_future }
   if not @standards.has(standard) { fail Refusal.no_standard }
   if @history.has_dropped(standard, since) { fail Refusal.too_old }
 
