@@ -1,0 +1,69 @@
+// Clients whose input stops partway through a line, played against the real main.
+import fake_net
+import system { FakeDisk, FakeEnv }
+import test_peers { Client, Step, send, with_peers }
+import ./main
+
+with fake_net, Fs, Disk, FileInfo, FileControl = FakeDisk.new()
+
+with Env = FakeEnv {
+  arguments: ["--listen", "127.0.0.1:8090"],
+  vars: Map.of_pairs([("TZ", "UTC")]),
+  trusts_arguments: true,
+}
+
+// Sends `text`, and stays connected.
+fn caller(name: Str, at_ms: Int, text: Str) -> Client {
+  Client { name, steps: [Step { after_ms: at_ms, action: :dial(8090) }, send(0, text)] }
+}
+
+// Sends `text`, and closes its sending side.
+fn piper(name: Str, at_ms: Int, text: Str) -> Client {
+  Client { name, steps: caller(name, at_ms, text).steps + [Step { action: :shutdown }] }
+}
+
+// Returns the lines that each client got in 80 seconds, and then "(closed)" if the server closed
+// its connection.
+fn play(clients: [Client]) -> Map<Text, List<Text>> {
+  var heard = Map.of(clients, client => (client.name, List<Text>()))
+  _ = with_peers(
+    80s,
+    [],
+    clients,
+    (event, received) => {
+      while test_peers.read_line(edit received) is some(reply) {
+        heard[event.peer].push(reply.utf8_lossy())
+      }
+
+      if event.kind is :ended and event.at_ms < 80_000 { heard[event.peer].push("(closed)") }
+      []
+    },
+    () => main.main(),
+  )
+
+  heard
+}
+
+test "a last line with no newline is refused if it has any words, and isn't carried out" {
+  heard = play([
+    piper("desk", 100, "STANDARD volt\n"),
+    piper("file", 1_000, "INSTRUMENT a volt 2027-01-10\nINSTRUMENT b volt 2027-01-11"),
+    caller("silent", 2_000, "WITHDRAW a"),
+    piper("blank", 3_000, "WAITING\n   "),
+    piper("later", 70_000, "QUEUE 1\nWITHDRAW a\n"),
+  ])
+  expect heard["file"] == ["OK", "ERR bad_command", "(closed)"]
+  expect heard["silent"] == ["ERR bad_command", "(closed)"]
+  expect heard["blank"] == ["OK 0", "(closed)"]
+  expect heard["later"] == ["OK 0 of 1", "OK", "(closed)"]
+}
+
+test "closing the sending side ends a wait with no reply, even behind half a line" {
+  heard = play([piper("ann", 100, "HELLO ann\nNEXT\nDONE me")])
+  expect heard["ann"] == ["OK idle", "(closed)"]
+}
+
+test "a browser's request gets no reply" {
+  heard = play([caller("browser", 100, "POST / HTTP/1.1\r\n\r\nSTANDARD volt")])
+  expect heard["browser"] == ["(closed)"]
+}
