@@ -58,6 +58,43 @@ test "a last line with no newline is refused if it has any words, and isn't carr
   expect heard["later"] == ["OK 0 of 1", "OK", "(closed)"]
 }
 
+// Each line adds a standard, which is named for its number, or else is blank.
+type Shape = plain | crlf | padded | blank | long_blank
+type Shapes = List<Shape> where it.size <= 4
+
+fn line_of(shape: Shape, number: Int) -> Text {
+  match shape {
+    :plain => "STANDARD s{number}x\n"
+    :crlf => "STANDARD s{number}x\r\n"
+    :padded => " \tSTANDARD s{number}x  \n"
+    :blank => " \t\r\n"
+    :long_blank => "{" ".repeat(1_100)}\n"
+  }
+}
+
+test "wherever input stops, each line with words gets one reply, and only whole ones are run" (
+  whole: Shapes,
+  last: Shape,
+  missing: u8,
+  closes: Bool,
+) {
+  line = line_of(last, whole.size)
+  rest = line.first_bytes(line.size - 1 - missing % line.size)
+  text = "HELLO ann\n{List.filled_by(whole.size, i => line_of(whole[i], i)).join("")}{rest}"
+  heard = play([
+    if closes { piper("ann", 100, text) } else { caller("ann", 100, text) },
+    piper("later", 70_000, "STANDARDS 9\n"),
+  ])
+
+  added = whole.count(shape => shape is not :blank | :long_blank)
+  var due: List<Text> = ["OK idle"]
+  due.grow_by(added, "OK")
+  if not rest.is_blank() { due.push("ERR bad_command") }
+  if closes or not rest.is_empty() { due.push("(closed)") }
+  expect heard["ann"] == due
+  expect heard["later"] == ["OK 0 of {added}", "(closed)"]
+}
+
 test "closing the sending side ends a wait with no reply, even behind half a line" {
   heard = play([piper("ann", 100, "HELLO ann\nNEXT\nDONE me")])
   expect heard["ann"] == ["OK idle", "(closed)"]
