@@ -20,6 +20,7 @@ The ticket for `MORE` doesn't mention rules 1 and 2 below, so they still hold fo
 12. Whatever `MORE` answers, I still have my standard, and I'm never given an instrument that needs a different one.
 13. An instrument that `MORE` has confirmed is still on my bench after a hang-up, a restart or a power failure.
 14. Work that I began on a standard before its `REDO` is never accepted as done afterwards, even after a `CERTIFY` or a restart.
+15. Nothing is carried out from a line that I didn't finish.
 
 ## Other rules
 - Instruments with the same deadline go out in the order that they were added, and one that's put back keeps its rank. But `MORE` passes over one with the same deadline that needs another standard.
@@ -44,4 +45,4 @@ The ticket for `MORE` doesn't mention rules 1 and 2 below, so they still hold fo
 - Names are compared exactly, so `dmm-7` and `DMM-7` are two instruments.
 - A connection that hasn't said `HELLO` is closed after ten silent minutes. A technician's isn't, though one that has died is dropped within about three minutes, and their name is in use until then. A break in the network of over a minute or so can drop a live one too.
 - A request is at most 1,024 bytes, and a longer one closes the connection. A line of nothing but spaces, tabs, carriage returns and form feeds is ignored at any length.
-- Any connection is closed if it leaves a line unfinished for a minute, other than during a wait.
+- Any connection is closed if it leaves a line unfinished for a minute, even a blank one, other than during a wait. Closing the sending side during a wait gets no reply, whatever was sent after the `NEXT`.

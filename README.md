@@ -8,7 +8,7 @@ A TCP server that hands a calibration lab's instruments to its bench technicians
 The lab's records are kept in the `--data` folder. Days are counted in the machine's time zone, or the one in `TZ`. There are no passwords and no encryption, so listen only where everyone is trusted. Stop it with SIGTERM before you upgrade, since a new build won't start on the log that a killed one left. If it was killed, start the old build and stop it properly, or start the new one once with `DATA_NEW_RULES=1`, which runs that log by the new build's rules. Records from before `CERTIFY` existed open with every standard fit and undated, and no jobs. That build can't read them afterwards, so copy the folder first if you may want to go back.
 
 ## The protocol
-A request is one line of words, so `nc 127.0.0.1 7000` will do as a client. A line with no words is ignored, and any other line that isn't a request closes the connection. On 2027-01-07:
+A request is one line of words, so `nc 127.0.0.1 7000` will do as a client. A line with no words is ignored, and any other line that isn't a request closes the connection. **Every line needs its newline, even a file's last.** One without it is never carried out, and if it has any words, it gets `ERR bad_command` when the client closes its sending side, or after a minute. The connection then closes. On 2027-01-07:
 
     STANDARD volt-ref                       OK
     INSTRUMENT dmm-7 volt-ref 2027-01-05    OK
@@ -134,7 +134,7 @@ The proofs begin once a request is parsed, and trust Stet's libraries, such as s
 - That a snapshot and a log from before `CERTIFY`, `MORE` or `ERR start_over` existed still open.
 - That every request gets a reply, that an `ERR` gives the right reason, and that nothing has changed unless it's `ERR unsure`.
 - What the desk is shown: the rows, order and total of each listing, its pages, and the count of those waiting.
-- Parsing, ignoring lines with no words, and today's date in the lab's time zone.
+- Parsing, ignoring lines with no words, refusing a line with no newline, and today's date in the lab's time zone.
 - The parts together: src/talk.tests compares the server's replies with a plain model's, through hang-ups, restarts and changes of date.
 - The largest lab, which test/run.stet puts through the built server.
 - A full history on the built server, which needs about 500 MB of memory with the longest names. This takes a few minutes, so run it by hand: `stet build && slow/full_history.py tmp/main`.

@@ -72,7 +72,8 @@ test "a line that's left unfinished for a minute closes even a technician's conn
   with_server(() => {
     sign_in(["ann"])
     expect not write_bytes("ann", "NEX", 55s).is_closed()
-    expect write_bytes("ann", "", 10s).is_closed()
+    reply = write_bytes("ann", "", 10s)
+    expect reply.bytes() == "ERR bad_command\n" and reply.is_closed()
     expect send("again", "HELLO ann") == "OK idle"
   })
 }

@@ -1,6 +1,6 @@
 // Why a request was refused. The client gets "ERR" and the case's name, and nothing has changed.
 pub type Refusal =
-  | bad_command    // The line isn't a request. The server also closes the connection.
+  | bad_command    // The line isn't a whole request. The server also closes the connection.
   | bad_name       // A name is too long, or isn't printable ASCII.
   | bad_date       // A date isn't a calendar date in the form 2027-01-31.
   | bad_number     // A listing's starting point isn't a whole number.

@@ -33,6 +33,7 @@ pub const options: listener.Options = listener.Options {
 unique type Session { badge: Badge, bench: Bench }
 
 pub fn handle_connection(edit connection: listener.Connection, lab_zone: zone.Zone) {
+  // **A request is only carried out from a whole line.**
   claim before respond(_, _, request, _) {
     last protocol.parse(line) returned parsed
       and parsed == request
@@ -55,12 +56,18 @@ pub fn handle_connection(edit connection: listener.Connection, lab_zone: zone.Zo
   var session: Session? = none
   loop {
     connection.mark_idle()  // A shutdown doesn't wait for a connection that is between requests.
-    line = connection.read_line(max_line_size) catch :too_long {
+    line = connection.read_line(max_line_size) catch reason {
+      // A line with no newline may have been cut short, so it's never carried out.
+      if reason is :closed | :idle and has_words(connection.buffered()) {
+        return connection.send("ERR bad_command\n")
+      }
+
+      if reason is not :too_long { fail reason }
       skip_long_blank_line(edit connection)
       continue
     }
 
-    if line.trim().is_empty() { continue }
+    if not has_words(line) { continue }
     reply = respond(edit connection, edit session, protocol.parse(line), lab_zone) catch e {
       match e {
         // The client may be speaking another protocol, so its later lines mustn't be run.
@@ -80,6 +87,8 @@ pub fn handle_connection(edit connection: listener.Connection, lab_zone: zone.Zo
     connection.send("{reply}\n")
   }
 }
+
+fn has_words(line: [u8]) -> Bool { not line.trim().is_empty() }
 
 // A line with no words is ignored however long it is. Any other long line ends the connection.
 fn skip_long_blank_line(edit connection: listener.Connection) {
