@@ -6,11 +6,10 @@ through a kill and a clean stop. It prints how long each part takes.
 
 Each job takes four saved commands, so this runs for a few minutes.
 """
-import socket
-import subprocess
-import sys
 import tempfile
 import time
+
+from built import Server
 
 MAX_JOBS = 200_000
 MAX_INSTRUMENTS = 100_000
@@ -23,46 +22,16 @@ def name(number):
     return f"i{number:063}"
 
 
-class Server:
-    def __init__(self, folder):
-        with socket.create_server(("127.0.0.1", 0)) as probe:
-            port = probe.getsockname()[1]
-        began = time.monotonic()
-        command = [sys.argv[1], "--listen", f"127.0.0.1:{port}", "--data", folder]
-        self.process = subprocess.Popen(command, stdout=subprocess.PIPE)
-        assert self.process.stdout.readline(), "the server didn't start"
-        print(f"{time.monotonic() - began:7.2f} s  starting")
-        self.socket = socket.create_connection(("127.0.0.1", port), timeout=60)
-        self.lines = self.socket.makefile("r")
-
-    def __enter__(self):
-        return self
-
-    def __exit__(self, *_):
-        self.process.kill()
-        self.process.wait()
-
-    def expect(self, reply):
-        line = self.lines.readline()
-        assert f"{line.strip()} ".startswith(f"{reply} "), f"expected {reply}, but got {line}"
-
-    def ask(self, request, reply, rows=()):
-        began = time.monotonic()
-        self.socket.sendall(f"{request}\n".encode())
-        for line in [reply, *rows]:
-            self.expect(line)
-        print(f"{time.monotonic() - began:7.2f} s  {request.split()[0]}: {reply}")
-
-    def do_jobs(self, numbers, standard):
-        began = time.monotonic()
-        for at in range(0, len(numbers), BATCH):
-            batch = [name(number) for number in numbers[at:at + BATCH]]
-            job = f"INSTRUMENT {{0}} {standard} 2027-01-07\nNEXT\nDONE {{0}}\nRETURN {standard}\n"
-            self.socket.sendall("".join(map(job.format, batch)).encode())
-            for instrument in batch:
-                for reply in ["OK", f"OK working {instrument}", "OK holding", "OK idle"]:
-                    self.expect(reply)
-        print(f"{time.monotonic() - began:7.2f} s  {len(numbers)} jobs")
+def do_jobs(server, numbers, standard):
+    began = time.monotonic()
+    for at in range(0, len(numbers), BATCH):
+        batch = [name(number) for number in numbers[at:at + BATCH]]
+        job = f"INSTRUMENT {{0}} {standard} 2027-01-07\nNEXT\nDONE {{0}}\nRETURN {standard}\n"
+        server.socket.sendall("".join(map(job.format, batch)).encode())
+        for instrument in batch:
+            for reply in ["OK", f"OK working {instrument}", "OK holding", "OK idle"]:
+                server.expect(reply)
+    print(f"{time.monotonic() - began:7.2f} s  {len(numbers)} jobs")
 
 
 with tempfile.TemporaryDirectory() as parent:
@@ -73,10 +42,10 @@ with tempfile.TemporaryDirectory() as parent:
         server.ask(f"STANDARD {VOLT}", "OK")
         server.ask(f"STANDARD {OHM}", "OK")
         server.ask(f"HELLO {ANN}", "OK idle")
-        server.do_jobs(range(first_on_ohm), VOLT)
-        server.do_jobs(range(first_on_ohm, MAX_JOBS), OHM)
+        do_jobs(server, range(first_on_ohm), VOLT)
+        do_jobs(server, range(first_on_ohm, MAX_JOBS), OHM)
         server.ask(f"REDO {VOLT} {DATES}", "ERR full")
-        server.do_jobs(range(MAX_JOBS, MAX_JOBS + dropped), OHM)
+        do_jobs(server, range(MAX_JOBS, MAX_JOBS + dropped), OHM)
         server.ask(f"REDO {VOLT} {DATES}", "ERR too_old")
         server.ask(f"TRACE {VOLT} 99999", "OK 1 of 100000", [f"{name(dropped)} {ANN}"])
         server.ask(f"REDO {OHM} {DATES}", "OK 100000")

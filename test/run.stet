@@ -4,59 +4,17 @@ import exec
 import net
 import settings
 import tasks
-import server/listener
+import ./built { check, connect, name, send_all, start, stop }
 
 const standard_count = 10_000
 const instrument_count = 100_000
-const desk_count = 200
 const technician_count = 300
-
-unique type Client { socket: net.Conn, connection: listener.Connection }
-
-fn connect(port: net.Port) -> Client {
-  socket = net.connect("127.0.0.1", port)
-  connection = listener.wrap_outgoing(socket.id(), 60s)
-  Client { socket, connection }
-}
-
-fn Client.receive(edit self) -> Text { @connection.read_line(1_024).utf8_lossy() }
-
-fn Client.ask(edit self, request: Str) -> Text {
-  @connection.send("{request}\n")
-  @receive()
-}
-
-fn check(reply: Str, start: Str) {
-  if reply.starts_with(start) { return }
-  Log.line("expected {start}, but got {reply}")
-  panic("wrong reply")
-}
-
-// Every name is as long as it may be.
-fn name(kind: Str, number: Int) -> Text { "{kind}{number.zero_pad(63)}" }
 
 // Later instruments are more urgent, and the last ones need different standards.
 fn add_instrument(number: Int) -> Text {
   year = 9_999 - number / 12
   month = 12 - number % 12
   "INSTRUMENT {name("i", number)} {name("s", number % standard_count)} {year}-{month.zero_pad(2)}-01"
-}
-
-fn send_all(port: net.Port, count: Int, request: fn(Int) -> Text) {
-  requests = List.filled_by(count, request)
-  tasks.map(requests.chunks(count / desk_count).list(), batch => {
-    var desk = connect(port)
-    for line in batch { check(desk.ask(line), "OK") }
-  })
-}
-
-fn start(port: net.Port) -> exec.Child {
-  program = Env.get("PROGRAM") else panic("PROGRAM isn't set")
-  command = exec.any_program(program, ["--listen", "127.0.0.1:{port}"])
-  :started(server) = exec.start(command, exec.Start { output: :pipe, error: :inherit })
-    else panic("the server didn't start")
-  if Exec.stream(server, :output)?.next() is none { panic("the server didn't start") }
-  server
 }
 
 fn fill(port: net.Port) {
@@ -135,10 +93,6 @@ fn redo(port: net.Port) {
 
   check(desk.ask("WITHDRAW {instrument}"), "OK")
   for i in 1..technician_count { check(desk.ask("WITHDRAW x{i}"), "OK") }
-}
-
-fn stop(take server: exec.Child) {
-  if exec.stop(server, :term, 30s) is not :exited(0) { panic("the server didn't stop cleanly") }
 }
 
 fn main() {
