@@ -33,6 +33,7 @@ The ticket for `MORE` doesn't mention rules 1 and 2 below, so they still hold fo
 - Work stays with a technician who hangs up or goes home, with no time limit.
 - The desk can withdraw any instrument that isn't on a bench, even while its standard is out. That changes no bench, no standard, no other instrument's rank and nobody's place in line. The desk can't remove a standard, or edit an instrument other than by `REDO`.
 - A finished or withdrawn instrument is off the records, apart from its latest job, and doesn't count toward the limit. Its name can be added again, with any deadline, and then ranks as newly added.
+- Adding or withdrawing an instrument takes about as long whether the standards are fit, lapsed, suspended or out, and whether or not anyone is waiting.
 - An instrument whose standard is unfit keeps its rank, and those who are waiting keep their places. `CERTIFY`, `SUSPEND` and `REDO` take nothing off a bench.
 - A hand-out, a `DONE` or a `REDO` goes by the date on which the server sends it to be saved, even if a slow disk holds the reply until after midnight.
 - If the clock is set back to a day on which a standard was fit, it's fit again, and those who are waiting are served within a second or so. Jobs stay in the order that their `DONE`s were accepted, whatever their dates.

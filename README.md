@@ -137,5 +137,6 @@ The proofs begin once a request is parsed, and trust Stet's libraries, such as s
 - Parsing, ignoring lines with no words, refusing a line with no newline, and today's date in the lab's time zone.
 - The parts together: src/talk.tests compares the server's replies with a plain model's, through hang-ups, restarts and changes of date.
 - The largest lab, which test/run.stet puts through the built server.
+- That adding and withdrawing take about as long whether the standards are fit, lapsed, suspended or out. test/pace.stet times samples, and for a whole import, run `stet build && slow/lapsed_import.py tmp/main`.
 - A full history on the built server, which needs about 500 MB of memory with the longest names. This takes a few minutes, so run it by hand: `stet build && slow/full_history.py tmp/main`.
 - That a technician whose computer has died can sign in again. This takes four minutes, so run it by hand: `stet build && slow/dead_technicians.py tmp/main`.

@@ -48,6 +48,14 @@ pub type Fitness = fit | lapsed | suspended
 // job is remembered, and a REDO only suspends and calls back.
 pub type Today = time.Date?
 
+// An index that tells whether there's work, without a pass over the instruments.
+data Backlog {
+  // How many instruments on record need each standard.
+  counts: Map<StandardName, Int> = Map(),
+  // The date of each standard that's needed, and is neither out nor suspended.
+  ready: Map<StandardName, time.Date?> = Map(),
+}
+
 // `instruments` has all that aren't finished or withdrawn, even those on a bench, so one that's put
 // back keeps its place. A standard is free unless it's in `loans`.
 pub type Lab {
@@ -58,6 +66,7 @@ pub type Lab {
   pub readonly suspended: Set<StandardName> = Set(),
   pub readonly history: History = History.new(),
   arrivals: Int = 0,
+  backlog: Backlog? = none,  // It isn't saved, so it's none until `build_backlog` is called.
 }
   claim every name, instrument in @instruments { instrument.name == name }
   claim every _, instrument in @instruments { instrument.arrival < @arrivals }
@@ -81,6 +90,12 @@ pub type Lab {
         or (loan.technician != other.technician
           and (loan.instrument is none or loan.instrument != other.instrument))
     }
+  }
+
+  // **The backlog is never out of date.**
+  claim if @backlog is some(backlog) {
+    backlog.knows_only(@standards)
+      and every standard in @standards { @is_tallied(backlog, standard) }
   }
 
   // **A standard, once added, stays on record.**
@@ -139,7 +154,7 @@ pub type Lab {
   // **Only finishing an instrument changes which jobs are remembered.**
   claim every method except [finish, withdraw] { identical(@history, old @history) }
 
-pub Lab is Bytes
+pub Lab is Bytes { skip backlog }
 
 pub fn Lab.new() -> Lab {
   claim result.standards.is_empty() and result.instruments.is_empty() and result.loans.is_empty()
@@ -198,8 +213,10 @@ pub fn Lab.add_instrument(
   if @instruments.has(name) { fail Refusal.exists }
   if not @standards.has(standard) { fail Refusal.no_standard }
   if @instruments.size >= max_instruments { fail Refusal.full }
+  backlog = @backlog.take()
   @instruments[name] = Instrument { name, standard, deadline, arrival: @arrivals }
   @arrivals += 1
+  @update_backlog(backlog, standard, added: 1)
 }
 
 // It isn't on record, and no REDO would bring it back.
@@ -224,9 +241,11 @@ pub fn Lab.withdraw(edit self, name: InstrumentName) {
     other == name or @is_gone(other) == (old self).is_gone(other)
   }
 
-  instrument = @instruments.get(name) else fail Refusal.no_instrument
-  if @loans.get(instrument.standard)?.instrument == name { fail Refusal.on_bench }
+  standard = @instruments.get(name)?.standard else fail Refusal.no_instrument
+  if @loans.get(standard)?.instrument == name { fail Refusal.on_bench }
+  backlog = @backlog.take()
   @instruments.swap_remove(name)
+  @update_backlog(backlog, standard, added: -1)
   @history.note_withdrawal(name)
 }
 
@@ -245,9 +264,13 @@ fn Lab.fitness(self, standard: StandardName, today: Today) -> Fitness {
   claim (result is :suspended) == @suspended.has(standard)
 
   if @suspended.has(standard) { return :suspended }
-  last_day = @fit_through.get(standard) else return :fit
-  day = today else return :lapsed
-  if last_day < day { :lapsed } else { :fit }
+  if has_lapsed(@fit_through.get(standard), today) { :lapsed } else { :fit }
+}
+
+fn has_lapsed(fit_through: time.Date?, today: Today) -> Bool {
+  last_day = fit_through else return false
+  day = today else return true
+  last_day < day
 }
 
 // Every other standard has the date and the suspension that it had `before`.
@@ -270,8 +293,10 @@ pub fn Lab.certify(edit self, standard: StandardName, last_day: time.Date) {
   claim @keeps_other_certificates(old self, standard)
 
   if not @standards.has(standard) { fail Refusal.no_standard }
+  backlog = @backlog.take()
   @fit_through[standard] = last_day
   @suspended.swap_remove(standard)
+  @update_backlog(backlog, standard)
 }
 
 // Takes a standard out of service until it's certified.
@@ -281,7 +306,9 @@ pub fn Lab.suspend(edit self, standard: StandardName) {
   claim @keeps_other_certificates(old self, standard)
 
   if not @standards.has(standard) { fail Refusal.no_standard }
+  backlog = @backlog.take()
   @suspended.add(standard)
+  @update_backlog(backlog, standard)
 }
 
 // ## The benches
@@ -345,12 +372,6 @@ pub spec fn Lab.is_next(self, instrument: Instrument, today: Today) -> Bool {
     }
 }
 
-pub fn Lab.has_work(self, today: Today) -> Bool {
-  claim result == any _, instrument in @instruments { @is_free_and_fit(instrument.standard, today) }
-
-  @instruments.any((_, instrument) => @can_hand_out(instrument, today))
-}
-
 fn Lab.most_urgent(self, today: Today) -> Instrument? {
   claim (result is none)
     == every _, instrument in @instruments { not @is_free_and_fit(instrument.standard, today) }
@@ -400,7 +421,9 @@ pub fn Lab.hand_out(edit self, technician: Technician, today: Today) -> Instrume
 
   if @bench(technician) is not :idle { fail Refusal.busy }
   instrument = try @most_urgent(today)
+  backlog = @backlog.take()
   @loans[instrument.standard] = Loan { technician, instrument: instrument.name }
+  @update_backlog(backlog, instrument.standard)
   instrument
 }
 
@@ -457,7 +480,9 @@ pub fn Lab.finish(edit self, technician: Technician, name: InstrumentName, today
   if @loans.get(standard)?.must_start_over == true { fail Refusal.start_over }
   if @fitness(standard, today) is not :fit { fail Refusal.unfit }
   @put_back(technician, name)
+  backlog = @backlog.take()
   @instruments.swap_remove(name)
+  @update_backlog(backlog, standard, added: -1)
   if today is some(date) { @history.remember(name, standard, technician, date) }
 }
 
@@ -470,7 +495,9 @@ pub fn Lab.return_standard(edit self, technician: Technician, standard: Standard
   }
 
   @check_holding(technician, standard)
+  backlog = @backlog.take()
   @loans.swap_remove(standard)
+  @update_backlog(backlog, standard)
 }
 
 // Refuses unless the technician has that standard, and no instrument.
@@ -478,6 +505,85 @@ fn Lab.check_holding(self, technician: Technician, standard: StandardName) {
   loan = @loans.get(standard) else fail Refusal.not_yours
   if loan.technician != technician { fail Refusal.not_yours }
   if loan.instrument is not none { fail Refusal.unfinished }
+}
+
+// ## Whether there's work
+
+spec fn count_needing(instruments: Map<InstrumentName, Instrument>, standard: StandardName) -> Int {
+  instruments.values().count(instrument => instrument.standard == standard)
+}
+
+fn Backlog.count(self, standard: StandardName) -> Int { @counts.get(standard) else 0 }
+
+spec fn Backlog.knows_only(self, standards: Set<StandardName>) -> Bool {
+  (every standard, _ in @counts { standards.has(standard) })
+    and every standard, _ in @ready { standards.has(standard) }
+}
+
+spec fn Lab.is_tallied(self, backlog: Backlog, standard: StandardName) -> Bool {
+  count = backlog.count(standard)
+  count == count_needing(@instruments, standard)
+    and backlog.ready.has(standard)
+      == (count > 0 and not @loans.has(standard) and not @suspended.has(standard))
+    and if backlog.ready.get(standard) is some(last_day) { last_day == @fit_through.get(standard) }
+}
+
+// This is asked after every command, so it only goes through the instruments if there's no backlog.
+pub fn Lab.has_work(self, today: Today) -> Bool {
+  claim result == any _, instrument in @instruments { @is_free_and_fit(instrument.standard, today) }
+
+  match @backlog {
+    some(backlog) => backlog.ready.any((_, last_day) => not has_lapsed(last_day, today))
+    none => @instruments.any((_, instrument) => @can_hand_out(instrument, today))
+  }
+}
+
+// Does nothing if the lab already has a backlog.
+pub fn Lab.build_backlog(edit self) {
+  claim identical(self, Lab { ..old self, backlog: @backlog }) and @backlog is not none
+
+  if @backlog is not none { return }
+  var backlog = Backlog {}
+  for _, instrument in @instruments {
+    invariant every standard: StandardName {
+      backlog.count(standard) + _rest.entry_list().count(left => left.value.standard == standard)
+        == count_needing(@instruments, standard)
+    }
+
+    backlog.counts.increment(instrument.standard)
+  }
+
+  for standard in @standards {
+    invariant every done in @standards { _rest.has(done) or @is_tallied(backlog, done) }
+
+    @update_ready(edit backlog, standard)
+  }
+
+  @backlog = backlog
+}
+
+// A change to one standard, or to how many instruments need it, takes the backlog out of the lab
+// first, and then passes it here to be put back.
+fn Lab.update_backlog(edit self, take backlog: Backlog?, standard: StandardName, added: Int = 0) {
+  proved require if backlog is some(stale) {
+    @standards.has(standard)
+      and stale.knows_only(@standards)
+      and stale.count(standard) + added == count_needing(@instruments, standard)
+      and every other in @standards { other == standard or @is_tallied(stale, other) }
+  }
+
+  var updated = backlog else return
+  updated.counts[standard] = updated.count(standard) + added
+  @update_ready(edit updated, standard)
+  @backlog = updated
+}
+
+fn Lab.update_ready(self, edit backlog: Backlog, standard: StandardName) {
+  if backlog.count(standard) > 0 and not @loans.has(standard) and not @suspended.has(standard) {
+    backlog.ready[standard] = @fit_through.get(standard)
+  } else {
+    backlog.ready.swap_remove(standard)
+  }
 }
 
 // ## Keeping a standard for the next instrument
@@ -688,6 +794,8 @@ pub fn Lab.redo(
   if additions > max_instruments - @instruments.size { fail Refusal.full }
 
   jobs = @history.jobs_where(job => @needs_redoing(job, standard, since))
+  backlog = @backlog.take()
+  size_before = @instruments.size
   @suspended.add(standard)
   for at, job in jobs {
     invariant every done in jobs[..at] {
@@ -704,6 +812,10 @@ pub fn Lab.redo(
     }
 
     invariant @has_added_oldest_first(old self)
+    invariant every other: StandardName {
+      count_needing(@instruments, other) - count_needing(old @instruments, other)
+        == if other == standard { @instruments.size - size_before } else { 0 }
+    }
 
     name = job.instrument
     if edit @instruments.get(name) is some(instrument) {
@@ -718,6 +830,7 @@ pub fn Lab.redo(
     loan.must_start_over = loan.instrument is not none
   }
 
+  @update_backlog(backlog, standard, added: @instruments.size - size_before)
   jobs.size
 }
 
