@@ -1,8 +1,15 @@
 """Starts the built server for the scripts in this folder, and talks to it on a real socket."""
+import os
+import pathlib
 import socket
 import subprocess
 import sys
 import time
+
+MEMORY = "500M"  # as in README.md
+
+# The server can log any of these and still exit with 0.
+TROUBLE = ["couldn't save a last snapshot", "too large to be saved", "compaction failed", "task stopped"]
 
 
 class Client:
@@ -35,21 +42,33 @@ class Client:
 
 
 class Server(Client):
-    """A running server, and a first connection to it."""
+    """A running server, and a first connection to it. It's killed unless it has been stopped."""
 
     def __init__(self, folder):
         with socket.create_server(("127.0.0.1", 0)) as probe:
             self.port = probe.getsockname()[1]
         began = time.monotonic()
         command = [sys.argv[1], "--listen", f"127.0.0.1:{self.port}", "--data", folder]
-        self.process = subprocess.Popen(command, stdout=subprocess.PIPE)
-        assert self.process.stdout.readline(), "the server didn't start"
-        print(f"{time.monotonic() - began:7.2f} s  starting")
+        self.log = pathlib.Path(f"{folder}.log")
+        with self.log.open("w") as log:
+            self.process = subprocess.Popen(
+                command, stdout=subprocess.PIPE, stderr=log, env={**os.environ, "STET_MEMORY": MEMORY}
+            )
+        assert self.process.stdout.readline(), f"the server didn't start: {self.log.read_text()}"
+        print(f"{time.monotonic() - began:7.2f} s  starting in {MEMORY}")
         super().__init__(self.port)
+
+    def stop(self):
+        self.process.terminate()
+        self.process.wait(60)
 
     def __enter__(self):
         return self
 
     def __exit__(self, *_):
+        code = self.process.poll()
         self.process.kill()
         self.process.wait()
+        log = self.log.read_text()
+        assert code in (None, 0), f"the server exited with {code}:\n{log}"
+        assert not any(words in log for words in TROUBLE), f"the server logged trouble:\n{log}"

@@ -1,6 +1,7 @@
 #!/usr/bin/env python3
 """Fills the history of jobs with the longest names, and calls back as many as the lab can hold,
-through a kill and a clean stop. It prints how long each part takes.
+through a kill and a clean stop. It fails if the server crashes, or can't save a snapshot, in the
+memory that README.md gives. It prints how long each part takes.
 
     stet build && slow/full_history.py tmp/main
 
@@ -54,8 +55,7 @@ with tempfile.TemporaryDirectory() as parent:
         oldest_first = [name(first_on_ohm + i) for i in range(1_000)]
         server.ask("QUEUE", "OK 1000 of 100000", oldest_first)
         server.ask(f"REDO {OHM} {DATES}", "OK 100000")
-        server.process.terminate()
-        assert server.process.wait(60) == 0, "the server didn't stop cleanly"
+        server.stop()
 
     with Server(folder) as server:
         server.ask("CERTIFICATES", "OK 2 of 2", [f"{VOLT} fit", f"{OHM} suspended"])
