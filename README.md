@@ -3,7 +3,7 @@ A TCP server that hands a calibration lab's instruments to its bench technicians
 
 ## Running it
     stet release
-    out/main --listen 127.0.0.1:7000 --data data
+    STET_MEMORY=500M out/main --listen 127.0.0.1:7000 --data data
 
 The lab's records are kept in the `--data` folder. Days are counted in the machine's time zone, or the one in `TZ`. There are no passwords and no encryption, so listen only where everyone is trusted. Stop it with SIGTERM before you upgrade, since a new build won't start on the log that a killed one left. If it was killed, start the old build and stop it properly, or start the new one once with `DATA_NEW_RULES=1`, which runs that log by the new build's rules. Records from before `CERTIFY` existed open with every standard fit and undated, and no jobs. That build can't read them afterwards, so copy the folder first if you may want to go back.
 

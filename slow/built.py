@@ -1,12 +1,14 @@
 """Starts the built server for the scripts in this folder, and talks to it on a real socket."""
 import os
 import pathlib
+import re
 import socket
 import subprocess
 import sys
 import time
 
-MEMORY = "500M"  # as in README.md
+README = pathlib.Path(__file__).parent.parent / "README.md"
+(MEMORY,) = set(re.findall(r"STET_MEMORY=(\w+)", README.read_text()))  # It has to give just one.
 
 # The server can log any of these and still exit with 0.
 TROUBLE = ["couldn't save a last snapshot", "too large to be saved", "compaction failed", "task stopped"]
