@@ -21,6 +21,7 @@ The ticket for `MORE` doesn't mention rules 1 and 2 below, so they still hold fo
 13. An instrument that `MORE` has confirmed is still on my bench after a hang-up, a restart or a power failure.
 14. Work that I began on a standard before its `REDO` is never accepted as done afterwards, even after a `CERTIFY` or a restart.
 15. Nothing is carried out from a line that I didn't finish.
+16. In the memory that README.md gives, a lab within the limits keeps serving and stops cleanly.
 
 ## Other rules
 - Instruments with the same deadline go out in the order that they were added, and one that's put back keeps its rank. But `MORE` passes over one with the same deadline that needs another standard.

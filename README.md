@@ -3,9 +3,14 @@ A TCP server that hands a calibration lab's instruments to its bench technicians
 
 ## Running it
     stet release
-    STET_MEMORY=500M out/main --listen 127.0.0.1:7000 --data data
+    STET_MEMORY=2G out/main --listen 127.0.0.1:7000 --data data
 
 The lab's records are kept in the `--data` folder. Days are counted in the machine's time zone, or the one in `TZ`. There are no passwords and no encryption, so listen only where everyone is trusted. Stop it with SIGTERM before you upgrade, since a new build won't start on the log that a killed one left. If it was killed, start the old build and stop it properly, or start the new one once with `DATA_NEW_RULES=1`, which runs that log by the new build's rules. Records from before `CERTIFY` existed open with every standard fit and undated, and no jobs. That build can't read them afterwards, so copy the folder first if you may want to go back.
+
+### Memory
+**Give it 2 GB.** That's ample for 10,000 standards, 100,000 instruments and 200,000 remembered jobs at once, all with the longest names. Most of it is only needed while a snapshot of the records is saved, so don't go by what the server uses at other times. `STET_MEMORY` sets its limit, which is otherwise the container's or the machine's, and that much has to be really there.
+
+With less, a large lab may answer `ERR try_later`, drop connections, or crash with exit code 101 while it's serving, starting or stopping. Or it may stop with exit code 0 but log `couldn't save a last snapshot`, and a new build then won't start. No confirmed change is lost. To recover, start the same build on the same folder with 2 GB. Before you upgrade, stop that with SIGTERM, and check that it doesn't log the same again.
 
 ## The protocol
 A request is one line of words, so `nc 127.0.0.1 7000` will do as a client. A line with no words is ignored, and any other line that isn't a request closes the connection. **Every line needs its newline, even a file's last.** One without it is never carried out, and if it has any words, it gets `ERR bad_command` when the client closes its sending side, or after a minute. The connection then closes. On 2027-01-07:
@@ -138,5 +143,5 @@ The proofs begin once a request is parsed, and trust Stet's libraries, such as s
 - The parts together: src/talk.tests compares the server's replies with a plain model's, through hang-ups, restarts and changes of date.
 - The largest lab, which test/run.stet puts through the built server.
 - That adding and withdrawing take about as long whether the standards are fit, lapsed, suspended or out. test/pace.stet times samples, and for a whole import, run `stet build && slow/lapsed_import.py tmp/main`.
-- A full history on the built server, which needs about 500 MB of memory with the longest names. This takes a few minutes, so run it by hand: `stet build && slow/full_history.py tmp/main`.
+- That a lab at all of its limits keeps serving, and stops cleanly, in 2 GB. This takes several minutes, so run it by hand: `stet build && slow/full_history.py tmp/main`.
 - That a technician whose computer has died can sign in again. This takes four minutes, so run it by hand: `stet build && slow/dead_technicians.py tmp/main`.

@@ -5,7 +5,7 @@ snapshot, in the memory that README.md gives. It prints how long each part takes
 
     stet build && slow/full_history.py tmp/main
 
-Each job takes four saved commands, so this runs for a few minutes.
+Each job takes four saved commands, so this runs for several minutes.
 """
 import tempfile
 import time
