@@ -1,9 +1,7 @@
 # Notes
 
 ## Open questions
-The ticket for `MORE` doesn't mention rules 1 and 2 below, so they still hold for it. Both make a batch end early, and the owner may want to relax either.
-- **May `MORE` pass technicians who are waiting?** For now it gives nothing while anyone is in line, or a batch could keep them waiting for as long as it lasts. So it's of no use while the lab has more technicians than work that can be done.
-- **May `MORE` pass over a more urgent instrument that needs another standard?** For now it gives nothing if one with an earlier deadline can be done, or a batch that's due next year could keep an overdue instrument waiting.
+There are none.
 
 ## What must always hold
 1. Nobody who began waiting after me gets an instrument before I do.
@@ -27,6 +25,7 @@ The ticket for `MORE` doesn't mention rules 1 and 2 below, so they still hold fo
 - Instruments with the same deadline go out in the order that they were added, and one that's put back keeps its rank. But `MORE` passes over one with the same deadline that needs another standard.
 - A technician returns their standard before waiting again, and joins the back of the line.
 - A technician begins waiting when their whole `NEXT` line is read and their earlier replies have been sent, so one who has stopped reading doesn't hold up the line. Hanging up, closing the sending side or a restart ends the wait, and the next one starts at the back.
+- Rules 1 and 2 hold for `MORE` too: it passes nobody who is waiting, and no earlier deadline that can be done.
 - `MORE` goes by who is in line when it's read, which includes someone whose own instrument is still being saved. It takes no place in line.
 - The line's order may stay in src/line.stet, and not in server/waiters.
 - A full disk pauses the line, and nobody loses their place.

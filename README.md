@@ -5,7 +5,7 @@ A TCP server that hands a calibration lab's instruments to its bench technicians
     stet release
     STET_MEMORY=2G out/main --listen 127.0.0.1:7000 --data data
 
-The lab's records are kept in the `--data` folder. Days are counted in the machine's time zone, or the one in `TZ`. There are no passwords and no encryption, so listen only where everyone is trusted. Stop it with SIGTERM before you upgrade, since a new build won't start on the log that a killed one left. If it was killed, start the old build and stop it properly, or start the new one once with `DATA_NEW_RULES=1`, which runs that log by the new build's rules. Records from before `CERTIFY` existed open with every standard fit and undated, and no jobs. That build can't read them afterwards, so copy the folder first if you may want to go back.
+The lab's records are kept in the `--data` folder. Days are counted in the machine's time zone, or the one in `TZ`. There are no passwords and no encryption, so listen only where everyone is trusted. Stop it with SIGTERM before you upgrade, since a new build won't start on the log that a killed one left. If it was killed, start the old build and stop it properly, or start the new one once with `DATA_NEW_RULES=1`, which runs that log by the new build's rules. Records from before `CERTIFY` existed open with every standard fit and undated, and no jobs. A `REDO` from before `ERR start_over` existed makes nobody start over. An older build may not be able to read the records afterwards, so copy the folder first if you may want to go back.
 
 ### Memory
 **Give it 2 GB.** That's ample for 10,000 standards, 100,000 instruments and 200,000 remembered jobs at once, all with the longest names. Most of it is only needed while a snapshot of the records is saved, so don't go by what the server uses at other times. `STET_MEMORY` sets its limit, which is otherwise the container's or the machine's, and that much has to be really there.
@@ -92,6 +92,11 @@ Work that's on a bench with that standard when a `REDO` is accepted has to start
 A `since` that's after today gets `ERR in_future`, as it does when it has been swapped with a deadline that's still to come. **Other swaps aren't noticed:** if neither date is after today, it's accepted, since a deadline may be past.
 
 **Only the newest 200,000 jobs are remembered.** If one on that standard from `since` or later was dropped to make room, `REDO` gets `ERR too_old`, and `TRACE` no longer shows it. A refused `REDO` doesn't suspend, so send `SUSPEND` too. Work from before the server had `TRACE` was never remembered, and no error says so.
+
+Take care with these:
+- **Repeating a `REDO` calls back work that has been redone since,** and suspends the standard again.
+- **Repeating an old `CERTIFY` ends a suspension,** so sending yesterday's list of certificates again puts a bad standard back in service.
+- **`REDO` goes by each job's recorded date, even if the clock was wrong.** If it may have been behind, give an earlier `since`.
 
 ## What's proved
 The proofs begin once a request is parsed, and trust Stet's libraries, such as server/state_machine, which does the saving. Reading today's date is only tested, and so is passing each saved change and its date to the lab's rules.

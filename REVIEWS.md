@@ -44,7 +44,7 @@ I ran the built server on real sockets, and tried:
 ### Bugs
 I found no wrong answer, and one case that's too slow.
 
-1. **A large import takes minutes while its standards are lapsed.**
+1. **A large import takes minutes while its standards are lapsed.** (Fixed.)
    - Input: the desk adds 200 standards, `ref-standard-0` to `ref-standard-199`, and certifies each through 2026-12-31. One other standard is suspended, and one is out on a bench. On one connection, 500 lines at a time, the desk then adds 99,999 instruments, as `INSTRUMENT dmm-N ref-standard-K 2027-02-01` with K at random.
    - Right answer: every `OK` within seconds. The same import takes 11 seconds when the certificates run through 2027-12-31, and an unfit standard's instruments "can still be added".
    - What happened: it took 164 seconds, or 181 with standards' names of 64 characters. Afterwards any other change took 3 ms, against 0.1. In a lab with just one standard, which was lapsed, adding 100,000 took 71 seconds and withdrawing them took 67, against about 10 each with a fit one. The first review saw a milder form of this, with the standard out on a bench.
@@ -53,7 +53,7 @@ I found no wrong answer, and one case that's too slow.
 Three slips that I planted in a copy left every claim true: applying each saved change with no date, leaving the most urgent instrument out of `QUEUE`'s reply, and having `TRACE` suspend its standard. The tests catch each one. README.md now says that those jobs are only tested.
 
 ### For the owner to decide
-I tried each of these. They follow the tickets, NOTES.md or README.md, but could hurt a user.
+I tried each of these. They follow the tickets, NOTES.md or README.md, but could hurt a user. (All are now settled: work on the bench at a `REDO` has to start over, and the rest stay as built.)
 - **One technician in line stops every batch.** Ann held `volt` with two more instruments queued for it, and Bob was waiting. Her `MORE` gave nothing, and when she returned `volt`, Bob had to set it up again. One earlier deadline on a free standard stops a batch too. Both are open questions in NOTES.md.
 - **Work done on a bad standard can count, if it's still on the bench.** Bob had `b` when the desk sent `REDO volt`, and his `DONE` got `ERR unfit`. After `CERTIFY`, the same `DONE` was accepted at once, and `b` wasn't called back. He could be made to put it back first.
 - **A repeated `REDO` calls back good work.** If it's sent again after the standard is certified, it suspends it again, and calls back what has been redone since. It could take an end date.
@@ -77,7 +77,7 @@ The code is the same as at the second review, so its slow import is still open. 
 ### Bugs
 I found no wrong answer and no lost data, and one crash.
 
-1. **With a full history, the server crashes in the 500 MB that README.md says it needs.**
+1. **With a full history, the server crashes in the 500 MB that README.md says it needs.** (Fixed: README.md now gives 2 GB.)
    - Input: start it with `STET_MEMORY=500M`. One technician does 200,000 jobs on one standard, as `INSTRUMENT`, `NEXT`, `DONE` and `RETURN`, with every name 64 characters long and each instrument's different. The queue is then empty. Send SIGTERM, or go on doing jobs.
    - Right answer: it goes on serving, and SIGTERM stops it cleanly, so that it can be upgraded. README.md says that a full history "needs about 500 MB of memory with the longest names".
    - What happened: SIGTERM ended it with exit code 101 and `task stopped: Memory`. When I went on doing jobs instead, from a cleanly saved full history, it died the same way after a minute and 71,212 jobs, and cut off its callers with no reply. The next two starts each died within two seconds. The third stayed up, and a new build refused to start on that folder. Every confirmed job was still there.
@@ -85,7 +85,7 @@ I found no wrong answer and no lost data, and one crash.
    - With that full queue, 500 MB doesn't crash it, but isn't enough either. SIGTERM exits with 0 but logs `couldn't save a last snapshot`, and a new build then exits with 2, though it was stopped as README.md says. slow/full_history.py logs the same under `STET_MEMORY=500M`, and still prints `passed`.
 
 ### For the owner to decide
-I tried each of these. They follow the tickets, NOTES.md or README.md, but could hurt a user.
+I tried each of these. They follow the tickets, NOTES.md or README.md, but could hurt a user. (All are now settled: a `since` in the future and a line with no newline are refused, and the rest stay as built.)
 - **Withdrawing next year's recall hides this year's bad work.** `a` was done on `volt`, added again for 2028, and withdrawn. `REDO volt` said `OK 0`, and when `a` was added once more, it was due in 2028 like any other. `REDO` could say how many it skipped.
 - **A `REDO` with its two dates swapped can look like good news.** `REDO volt 2027-01-15 2027-01-01` said `OK 0`, though `volt` had been used that day. A `since` that's in the future could be refused.
 - **Sending an old `CERTIFY` again ends a suspension.** After `REDO volt`, I repeated the `CERTIFY` from before it, and the work that was called back went straight out on the same standard. Sending yesterday's list of certificates again would do that. Ending a suspension could be a request of its own.
