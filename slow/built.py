@@ -11,7 +11,7 @@ README = pathlib.Path(__file__).parent.parent / "README.md"
 (MEMORY,) = set(re.findall(r"STET_MEMORY=(\w+)", README.read_text()))  # It has to give just one.
 
 # The server can log any of these and still exit with 0.
-TROUBLE = ["couldn't save a last snapshot", "too large to be saved", "compaction failed", "task stopped"]
+TROUBLE = ["couldn't save a last", "too large to be saved", "compaction failed", "task stopped"]
 
 
 class Client:
@@ -52,10 +52,9 @@ class Server(Client):
         began = time.monotonic()
         command = [sys.argv[1], "--listen", f"127.0.0.1:{self.port}", "--data", folder]
         self.log = pathlib.Path(f"{folder}.log")
+        env = {**os.environ, "STET_MEMORY": MEMORY}
         with self.log.open("w") as log:
-            self.process = subprocess.Popen(
-                command, stdout=subprocess.PIPE, stderr=log, env={**os.environ, "STET_MEMORY": MEMORY}
-            )
+            self.process = subprocess.Popen(command, stdout=subprocess.PIPE, stderr=log, env=env)
         assert self.process.stdout.readline(), f"the server didn't start: {self.log.read_text()}"
         print(f"{time.monotonic() - began:7.2f} s  starting in {MEMORY}")
         super().__init__(self.port)

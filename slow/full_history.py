@@ -36,7 +36,8 @@ def do_jobs(server, numbers, standard):
 
 def add_instruments(server, numbers):
     server.send_all([
-        f"INSTRUMENT {name(number)} {STANDARDS[number % len(STANDARDS)]} 2027-01-07" for number in numbers
+        f"INSTRUMENT {name(number)} {STANDARDS[number % len(STANDARDS)]} 2027-01-07"
+        for number in numbers
     ])
 
 

@@ -17,7 +17,8 @@ INSTRUMENTS = [f"dmm-{number}" for number in range(99_999)]
 
 def fill(desk, last_day):
     """Returns how long it took to add the instruments."""
-    desk.send_all(["STANDARD volt", "STANDARD ohm", "SUSPEND ohm", "INSTRUMENT first volt 2027-01-01"])
+    desk.send_all(["STANDARD volt", "STANDARD ohm", "SUSPEND ohm"])
+    desk.ask("INSTRUMENT first volt 2027-01-01", "OK")
     Client(desk.port).send_all(["HELLO ann", "NEXT"])
     desk.send_all([f"STANDARD {standard}" for standard in STANDARDS])
     desk.send_all([f"CERTIFY {standard} {last_day}" for standard in STANDARDS])

@@ -986,7 +986,7 @@ test "a SUSPEND, a refused REDO or a REDO of another standard makes nobody start
   })
 }
 
-test "a REDO doesn't touch work that's handed out after it, to one who held the standard all along" {
+test "work that's handed out after a REDO counts, even if the standard was out all along" {
   with_ann_holding(() => {
     expect send("desk", "REDO volt 2027-01-07 2027-01-15") == "OK 1"
     stock(["CERTIFY volt 2028-01-07"])

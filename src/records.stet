@@ -61,10 +61,13 @@ pub shared port Records = state_machine.Machine<Lab, Entry, Query, Answer, Refus
 // Loads the lab from `folder`, and takes commands for as long as `serve` runs.
 pub fn run(folder: Path, serve: concurrent fn() fails error.Error) {
   config = state_machine.Config<Entry> { may_grow }
-  state_machine.run(Records, folder, Lab.new, config, (edit state, entry) => {
-    state.build_backlog()
-    apply(edit state, entry.command, entry.today)
-  }, find, serve)
+  state_machine.run(Records, folder, Lab.new, config, run_entry, find, serve)
+}
+
+// Even a command that's refused is followed by `has_work`, so the backlog has to be there first.
+fn run_entry(edit state: Lab, entry: Entry) -> Answer {
+  state.build_backlog()
+  apply(edit state, entry.command, entry.today)
 }
 
 // When memory is short, only additions are refused, so that the queue can still be cleared.

@@ -7,7 +7,7 @@ fn replay(log: [Text]) -> Lab {
   var state = Lab.new()
   for hex in log {
     entry = bytes.try_decode<Entry>(unhex(hex)) else panic("a command doesn't open")
-    _ = apply(edit state, entry.command, entry.today)
+    _ = run_entry(edit state, entry)
   }
 
   state
