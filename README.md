@@ -89,7 +89,7 @@ The lab remembers each instrument's latest job: its standard, its technician and
 
 Work that's on a bench with that standard when a `REDO` is accepted has to start over, whatever `since` is. It stays on the bench, and isn't counted unless its last job is called back too. Its `DONE` gets `ERR start_over`, even after a `CERTIFY`, until it has been put back and handed out again. A lapse, a `SUSPEND` or a refused `REDO` makes nobody start over.
 
-A `since` that's after today gets `ERR in_future`, as it does when it has been swapped with a deadline that's still to come. **Other swaps aren't noticed:** if neither date is after today, it's accepted, since a deadline may be past.
+A `since` that's after today gets `ERR in_future`, as it does when it has been swapped with a deadline that's still to come. **Other swaps aren't noticed:** if the deadline is today or earlier, the swapped request is accepted, and may call back too little.
 
 **Only the newest 200,000 jobs are remembered.** If one on that standard from `since` or later was dropped to make room, `REDO` gets `ERR too_old`, and `TRACE` no longer shows it. A refused `REDO` doesn't suspend, so send `SUSPEND` too. Work from before the server had `TRACE` was never remembered, and no error says so.
 
@@ -116,7 +116,7 @@ The proofs begin once a request is parsed, and trust Stet's libraries, such as s
 - An instrument can be withdrawn exactly when it's on record and not on a bench. That changes no bench, standard or other instrument. It then isn't handed out, even after a `REDO`, unless the desk adds it again.
 - An accepted `DONE` is remembered as the newest job, in place of that instrument's last one. Any other job is forgotten only if it's the oldest of 200,000, and a `REDO` that would have needed it is then refused.
 - A `REDO` is refused only for a `since` that's after today, an unknown standard, a forgotten job or lack of room. Otherwise it suspends the standard, calls back exactly the instruments that it should, and counts them correctly.
-- Work that's on a bench at a `REDO` of its standard is never accepted as done. It stays there until it's put back, and nothing but that `REDO` makes anyone start over.
+- Work that's on a bench at a `REDO` of its standard is never accepted as done. It stays there until it's put back, and nothing else makes anyone start over. This leaves out a `REDO` that was saved before `ERR start_over` existed.
 - Each instrument that's called back is on record and due by the deadline. If it was on record already, only its deadline can change, to an earlier one. The rest rank as newly added, oldest job first.
 - Every other change is accepted exactly when the lab's rules allow it. A change that they refuse leaves the records as they were. What one technician does never touches another's bench.
 - The queue is sorted by deadline, and has only instruments that aren't on a bench. If it fits on one page, none is missing. That `QUEUE` shows it this way is only tested.
