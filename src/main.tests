@@ -58,6 +58,39 @@ test "a name is up to 64 characters of printable ASCII" {
   })
 }
 
+test "names that differ only in case are different names" {
+  with_lab(() => {
+    stock(["INSTRUMENT dmm-7 volt 2027-01-10", "INSTRUMENT DMM-7 volt 2027-01-09"])
+    expect send("desk", "SUSPEND VOLT") == "ERR no_standard"
+    expect send("other", "HELLO Ann") == "OK idle"
+    expect send("ann", "NEXT") == "OK working DMM-7 volt 2027-01-09 2"
+    expect send("ann", "DONE dmm-7") == "ERR not_yours"
+  })
+}
+
+test "a request can have 1,024 bytes, and one more closes the connection" {
+  with_lab(() => {
+    expect send("desk", "STANDARD amp".pad_end(1_024)) == "OK"
+    reply = write_bytes("desk", "{"STANDARD mass".pad_end(1_025)}\n", 1s)
+    expect reply.bytes() == "ERR bad_command\n" and reply.is_closed()
+    expect send("other", "STANDARDS") == "OK 3 of 3\nvolt free\nohm free\namp free"
+  })
+}
+
+test "ten silent minutes close a desk's connection, and not a technician's" {
+  with_lab(() => {
+    for name in ["first", "second"] { expect send(name, "WAITING") == "OK 0" }
+    wait(9m)
+    expect send("second", "WAITING") == "OK 0"
+    expect not write_bytes("first", "", 50s).is_closed()
+    reply = write_bytes("first", "", 10s)
+    expect reply.bytes().is_empty() and reply.is_closed()
+
+    wait(1m)
+    for name in ["second", "ann"] { expect send(name, "WAITING") == "OK 0" }
+  })
+}
+
 test "a line that isn't a request closes the connection, and the lines after it aren't run" {
   with_server(() => {
     line: Text = each("STANDARD", "standard volt", "x".repeat(2_000))
@@ -729,6 +762,24 @@ test "a restart on a later day keeps what was handed out and done while the stan
   })
 }
 
+test "after a clean stop, a technician waits until a fit standard has an instrument" {
+  with_lab(() => {
+    stock(["INSTRUMENT a volt 2027-01-10", "INSTRUMENT b ohm 2027-01-11"])
+    stock(["CERTIFY volt 2027-01-06", "SUSPEND ohm"])
+    send_sigterm()
+    start([])
+    for name in ["desk", "ann"] { close(name) }
+    sign_in(["ann"])
+    expect send("ann", "NEXT") == ""
+
+    expect send("desk", "WITHDRAW c") == "ERR no_instrument"
+    stock(["WITHDRAW a", "CERTIFY volt 2028-01-07"])
+    expect receive("ann") == ""
+    stock(["CERTIFY ohm 2028-01-07"])
+    expect receive("ann") == "OK working b ohm 2027-01-11 4"
+  })
+}
+
 test "when a suspension and a DONE come at once, the work is either refused or off the records" {
   with_bob_waiting(() => {
     (to_ann, to_desk) = simulate(
@@ -963,6 +1014,42 @@ test "work that was on the bench at a REDO has to start over, even after a CERTI
     expect send("again", "PUTBACK b") == "OK holding volt"
     expect send("again", "MORE volt") == "OK working b volt 2027-01-10 3"
     expect send("again", "DONE b") == "OK holding volt"
+  })
+}
+
+test "an instrument that's called back while it's on a bench starts over, with the new deadline" {
+  with_lab(() => {
+    stock(["INSTRUMENT a volt 2027-01-10"])
+    expect send("ann", "NEXT") == "OK working a volt 2027-01-10 3"
+    expect send("ann", "DONE a\nRETURN volt") == "OK holding volt\nOK idle"
+    stock(["INSTRUMENT a volt 2027-06-01"])
+    expect send("ann", "NEXT") == "OK working a volt 2027-06-01 145"
+    expect send("bob", "NEXT") == ""
+
+    expect send("desk", "REDO volt 2027-01-07 2027-01-15") == "OK 1"
+    expect send("ann", "DONE a") == "ERR start_over"
+    expect send("ann", "PUTBACK a") == "OK holding volt"
+    expect send("ann", "RETURN volt") == "OK idle"
+    expect receive("bob") == ""
+
+    stock(["CERTIFY volt 2028-01-07"])
+    expect receive("bob") == "OK working a volt 2027-01-15 8"
+    expect send("bob", "DONE a") == "OK holding volt"
+    expect send("desk", "TRACE volt") == "OK 1 of 1\na bob 2027-01-07"
+  })
+}
+
+test "work that has started over once has to again, after a second REDO" {
+  with_batch(["a volt 2027-01-10"], () => {
+    expect send("desk", "REDO volt 2027-01-07 2027-01-15") == "OK 0"
+    stock(["CERTIFY volt 2028-01-07"])
+    expect send("ann", "PUTBACK a") == "OK holding volt"
+    expect send("ann", "MORE volt") == "OK working a volt 2027-01-10 3"
+
+    expect send("desk", "REDO volt 2027-01-07 2027-01-15") == "OK 0"
+    stock(["CERTIFY volt 2028-01-07"])
+    expect send("ann", "DONE a") == "ERR start_over"
+    expect send("desk", "STANDARDS") == "OK 2 of 2\nvolt out ann a\nohm free"
   })
 }
 
