@@ -11,7 +11,7 @@ import ./history { History, Job }
 import ./names { InstrumentName, StandardName, Technician }
 import ./refusal { Refusal }
 
-part lab/desk, lab/fitness, lab/handing_out, lab/benches, lab/redo, lab/backlog, lab/listings
+part lab/desk, lab/fitness, lab/handing_out, lab/benches, lab/redo, lab/work_index, lab/listings
 
 const max_instruments = 100_000
 
@@ -53,7 +53,7 @@ pub type Lab {
   pub readonly suspended: Set<StandardName> = Set(),
   pub readonly history: History = History.new(),
   arrivals: Int = 0,
-  backlog: Backlog? = none,  // It isn't saved, so it's none until `build_backlog` is called.
+  work_index: WorkIndex? = none,  // It isn't saved, so it's none until `build_work_index`.
 }
   claim every name, instrument in @instruments { instrument.name == name }
   claim every _, instrument in @instruments { instrument.arrival < @arrivals }
@@ -79,10 +79,9 @@ pub type Lab {
     }
   }
 
-  // **The backlog is never out of date.**
-  claim if @backlog is some(backlog) {
-    backlog.knows_only(@standards)
-      and every standard in @standards { @is_tallied(backlog, standard) }
+  // **The index of work is never out of date.**
+  claim if @work_index is some(index) {
+    index.knows_only(@standards) and every standard in @standards { @is_indexed(index, standard) }
   }
 
   // **A standard, once added, stays on record.**
@@ -141,7 +140,7 @@ pub type Lab {
   // **Only finishing an instrument changes which jobs are remembered.**
   claim every method except [finish, withdraw] { identical(@history, old @history) }
 
-pub Lab is Bytes { skip backlog }
+pub Lab is Bytes { skip work_index }
 
 pub fn Lab.new() -> Lab {
   claim result.standards.is_empty() and result.instruments.is_empty() and result.loans.is_empty()

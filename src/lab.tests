@@ -206,12 +206,12 @@ fn take_step(edit lab: Lab, edit model: Model, step: Step) {
     == refusal_of(() => model.run(step))
   expect lab.has_work(today) == (model.next() is not none)
 
-  // A lab that has just been loaded has no backlog, and this one gets its own after a first step.
+  // A lab that has just been loaded has no index, and this one gets its own after a first step.
   var loaded = bytes.try_decode<Lab>(bytes.encode(lab)) else panic("the lab doesn't open")
   expect loaded.has_work(today) == lab.has_work(today)
-  loaded.build_backlog()
+  loaded.build_work_index()
   expect loaded.has_work(today) == lab.has_work(today)
-  lab.build_backlog()
+  lab.build_work_index()
 
   expect lab.queue(0).rows.map(row => "{row.name} {row.standard} {row.deadline}")
     == model.queue().map(entry => "{entry.item.name} {entry.needs.name} {day(entry.deadline)}")

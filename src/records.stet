@@ -64,9 +64,9 @@ pub fn run(folder: Path, serve: concurrent fn() fails error.Error) {
   state_machine.run(Records, folder, Lab.new, config, run_entry, find, serve)
 }
 
-// Even a command that's refused is followed by `has_work`, so the backlog has to be there first.
+// Even a command that's refused is followed by `has_work`, so the index has to be there first.
 fn run_entry(edit state: Lab, entry: Entry) -> Answer {
-  state.build_backlog()
+  state.build_work_index()
   apply(edit state, entry.command, entry.today)
 }
 

@@ -98,9 +98,8 @@ pub fn Lab.finish(edit self, technician: Technician, name: InstrumentName, today
   if @loans.get(standard)?.must_start_over == true { fail Refusal.start_over }
   if @fitness(standard, today) is not :fit { fail Refusal.unfit }
   @put_back(technician, name)
-  backlog = @backlog.take()
   @instruments.swap_remove(name)
-  @update_backlog(backlog, standard, added: -1)
+  reindex(edit @work_index, standard, @loans, @suspended, @fit_through, added: -1)
   if today is some(date) { @history.remember(name, standard, technician, date) }
 }
 
@@ -113,9 +112,8 @@ pub fn Lab.return_standard(edit self, technician: Technician, standard: Standard
   }
 
   @check_holding(technician, standard)
-  backlog = @backlog.take()
   @loans.swap_remove(standard)
-  @update_backlog(backlog, standard)
+  reindex(edit @work_index, standard, @loans, @suspended, @fit_through)
 }
 
 // Refuses unless the technician has that standard, and no instrument.

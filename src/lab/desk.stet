@@ -50,10 +50,9 @@ pub fn Lab.add_instrument(
   if @instruments.has(name) { fail Refusal.exists }
   if not @standards.has(standard) { fail Refusal.no_standard }
   if @instruments.size >= max_instruments { fail Refusal.full }
-  backlog = @backlog.take()
   @instruments[name] = Instrument { name, standard, deadline, arrival: @arrivals }
   @arrivals += 1
-  @update_backlog(backlog, standard, added: 1)
+  reindex(edit @work_index, standard, @loans, @suspended, @fit_through, added: 1)
 }
 
 // It isn't on record, and no REDO would bring it back.
@@ -80,8 +79,7 @@ pub fn Lab.withdraw(edit self, name: InstrumentName) {
 
   standard = @instruments.get(name)?.standard else fail Refusal.no_instrument
   if @loans.get(standard)?.instrument == name { fail Refusal.on_bench }
-  backlog = @backlog.take()
   @instruments.swap_remove(name)
-  @update_backlog(backlog, standard, added: -1)
+  reindex(edit @work_index, standard, @loans, @suspended, @fit_through, added: -1)
   @history.note_withdrawal(name)
 }

@@ -46,10 +46,9 @@ pub fn Lab.certify(edit self, standard: StandardName, last_day: time.Date) {
   claim @keeps_other_certificates(old self, standard)
 
   if not @standards.has(standard) { fail Refusal.no_standard }
-  backlog = @backlog.take()
   @fit_through[standard] = last_day
   @suspended.swap_remove(standard)
-  @update_backlog(backlog, standard)
+  reindex(edit @work_index, standard, @loans, @suspended, @fit_through)
 }
 
 // Takes a standard out of service until it's certified.
@@ -59,7 +58,6 @@ pub fn Lab.suspend(edit self, standard: StandardName) {
   claim @keeps_other_certificates(old self, standard)
 
   if not @standards.has(standard) { fail Refusal.no_standard }
-  backlog = @backlog.take()
   @suspended.add(standard)
-  @update_backlog(backlog, standard)
+  reindex(edit @work_index, standard, @loans, @suspended, @fit_through)
 }

@@ -68,9 +68,8 @@ pub fn Lab.hand_out(edit self, technician: Technician, today: Today) -> Instrume
 
   if @bench(technician) is not :idle { fail Refusal.busy }
   instrument = try @most_urgent(today)
-  backlog = @backlog.take()
   @loans[instrument.standard] = Loan { technician, instrument: instrument.name }
-  @update_backlog(backlog, instrument.standard)
+  reindex(edit @work_index, instrument.standard, @loans, @suspended, @fit_through)
   instrument
 }
 

@@ -122,7 +122,6 @@ pub fn Lab.redo(
   if additions > max_instruments - @instruments.size { fail Refusal.full }
 
   jobs = @history.jobs_where(job => @needs_redoing(job, standard, since))
-  backlog = @backlog.take()
   size_before = @instruments.size
   @suspended.add(standard)
   for at, job in jobs {
@@ -158,7 +157,14 @@ pub fn Lab.redo(
     loan.must_start_over = loan.instrument is not none
   }
 
-  @update_backlog(backlog, standard, added: @instruments.size - size_before)
+  reindex(
+    edit @work_index,
+    standard,
+    @loans,
+    @suspended,
+    @fit_through,
+    added: @instruments.size - size_before,
+  )
   jobs.size
 }
 
