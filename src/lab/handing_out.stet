@@ -1,6 +1,24 @@
 // Which instrument a technician is given, for NEXT and for MORE.
 part of lab
 
+// The instrument with the lowest rank, of those that pass a test.
+fn Lab.most_urgent(self, is_wanted: pure fn(Instrument) -> Bool) -> Instrument? {
+  claim (result is none) == every _, instrument in @instruments { not is_wanted(instrument) }
+  claim if result is some(found) {
+    @instruments.get(found.name) == found
+      and is_wanted(found)
+      and every _, other in @instruments { not is_wanted(other) or found.rank() <= other.rank() }
+  }
+
+  var best: Instrument? = none
+  for _, instrument in @instruments {
+    if best is some(rival) and rival.rank() <= instrument.rank() { continue }
+    if is_wanted(instrument) { best = instrument }
+  }
+
+  best
+}
+
 // This also rules out an instrument that's on a bench, since its standard is there with it.
 fn Lab.can_hand_out(self, instrument: Instrument, today: Today) -> Bool {
   not @loans.has(instrument.standard) and @fitness(instrument.standard, today) is :fit
@@ -17,28 +35,6 @@ pub spec fn Lab.is_next(self, instrument: Instrument, today: Today) -> Bool {
     and every _, other in @instruments {
       if other.is_ahead_of(instrument) { not @is_free_and_fit(other.standard, today) }
     }
-}
-
-fn Lab.most_urgent(self, today: Today) -> Instrument? {
-  claim (result is none)
-    == every _, instrument in @instruments { not @is_free_and_fit(instrument.standard, today) }
-  claim if result is some(found) {
-    @instruments.get(found.name) == found and @is_free_and_fit(found.standard, today)
-  }
-
-  claim if result is some(found) {
-    every _, other in @instruments {
-      not @is_free_and_fit(other.standard, today) or found.rank() <= other.rank()
-    }
-  }
-
-  var best: Instrument? = none
-  for _, instrument in @instruments {
-    if best is some(rival) and rival.rank() <= instrument.rank() { continue }
-    if @can_hand_out(instrument, today) { best = instrument }
-  }
-
-  best
 }
 
 // Gives a technician the most urgent instrument whose standard is free and fit, and reserves that
@@ -67,7 +63,7 @@ pub fn Lab.hand_out(edit self, technician: Technician, today: Today) -> Instrume
   claim if succeeds and result is some(given) { (old self).is_next(given, today) }
 
   if @bench(technician) is not :idle { fail Refusal.busy }
-  instrument = try @most_urgent(today)
+  instrument = try @most_urgent(queued => @can_hand_out(queued, today))
   @loans[instrument.standard] = Loan { technician, instrument: instrument.name }
   reindex(edit @work_index, instrument.standard, @loans, @suspended, @fit_through)
   instrument
@@ -105,26 +101,6 @@ pub spec fn Lab.has_answered_more(
   }
 }
 
-fn Lab.first_needing(self, standard: StandardName) -> Instrument? {
-  claim (result is none) == every _, instrument in @instruments { instrument.standard != standard }
-  claim if result is some(found) {
-    @instruments.get(found.name) == found
-      and found.standard == standard
-      and every _, other in @instruments {
-        other.standard != standard or found.rank() <= other.rank()
-      }
-  }
-
-  var best: Instrument? = none
-  for _, instrument in @instruments {
-    if instrument.standard != standard { continue }
-    if best is some(rival) and rival.rank() <= instrument.rank() { continue }
-    best = instrument
-  }
-
-  best
-}
-
 // Gives a technician the first instrument that needs the standard they hold. It gives nothing if
 // the standard is unfit, or if that would pass a waiting technician or an earlier deadline.
 pub fn Lab.hand_out_more(
@@ -153,7 +129,8 @@ pub fn Lab.hand_out_more(
 
   @check_holding(technician, standard)
   if is_anyone_waiting or @fitness(standard, today) is not :fit { return }
-  instrument = @first_needing(standard) else return
-  if @most_urgent(today) is some(rival) and rival.deadline < instrument.deadline { return }
+  instrument = @most_urgent(queued => queued.standard == standard) else return
+  next = @most_urgent(queued => @can_hand_out(queued, today))
+  if next is some(rival) and rival.deadline < instrument.deadline { return }
   @loans[standard] = Loan { technician, instrument: instrument.name }
 }
