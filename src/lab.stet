@@ -91,7 +91,7 @@ pub type Lab {
 
   // **Only the desk's additions put anything on record.**
   claim every method except [add_standard] { identical(@standards, old @standards) }
-  claim every method except [add_instrument, redo] {
+  claim every method except [add_instrument, redo, call_back] {
     every name, _ in @instruments { (old @instruments).has(name) }
   }
 
@@ -113,7 +113,7 @@ pub type Lab {
   }
 
   // **Only a REDO makes anyone start over.**
-  claim every method except [redo] {
+  claim every method except [redo, mark_start_over] {
     every standard, loan in @loans {
       not loan.must_start_over or (old @loans).get(standard) == loan
     }
@@ -129,7 +129,7 @@ pub type Lab {
 
   // **An instrument stays on record, unchanged, until it's finished or withdrawn,** except that
   // being called back can bring its deadline forward.
-  claim every method except [finish, withdraw, redo] {
+  claim every method except [finish, withdraw, redo, call_back] {
     every name, instrument in old @instruments { @instruments.get(name) == instrument }
   }
 

@@ -50,9 +50,21 @@ pub fn Lab.add_instrument(
   if @instruments.has(name) { fail Refusal.exists }
   if not @standards.has(standard) { fail Refusal.no_standard }
   if @instruments.size >= max_instruments { fail Refusal.full }
-  @instruments[name] = Instrument { name, standard, deadline, arrival: @arrivals }
-  @arrivals += 1
+  put_on_record(edit @instruments, edit @arrivals, name, standard, deadline)
   reindex(edit @work_index, standard, @loans, @suspended, @fit_through, added: 1)
+}
+
+// Adds an instrument as the latest to arrive. It leaves `reindex` to the caller, so that a REDO can
+// do that once for all that it adds.
+fn put_on_record(
+  edit instruments: Map<InstrumentName, Instrument>,
+  edit arrivals: Int,
+  name: InstrumentName,
+  standard: StandardName,
+  deadline: time.Date,
+) {
+  instruments[name] = Instrument { name, standard, deadline, arrival: arrivals }
+  arrivals += 1
 }
 
 // It isn't on record, and no REDO would bring it back.

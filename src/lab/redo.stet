@@ -46,6 +46,29 @@ pub spec fn Lab.has_called_back(
   }
 }
 
+// **One that was on record stays as it was, but for a deadline that's brought forward.**
+spec fn Lab.has_only_brought_forward(self, before: Lab, deadline: time.Date) -> Bool {
+  every name, was in before.instruments {
+    @instruments.get(name) == was
+      or (deadline < was.deadline and @instruments.get(name) == Instrument { ..was, deadline })
+  }
+}
+
+// **The others get that standard and deadline, and rank as newly added.**
+spec fn Lab.has_added_as_new(
+  self,
+  before: Lab,
+  standard: StandardName,
+  deadline: time.Date,
+) -> Bool {
+  every name, added in @instruments {
+    before.instruments.has(name)
+      or (added.standard == standard
+        and added.deadline == deadline
+        and added.arrival >= before.arrivals)
+  }
+}
+
 // Of two instruments that have arrived since `before`, the one with the older job arrived first.
 spec fn Lab.has_added_oldest_first(self, before: Lab) -> Bool {
   every name, added in @instruments {
@@ -95,23 +118,19 @@ pub fn Lab.redo(
 
   claim @keeps_other_certificates(old self, standard)
   claim if succeeds { result == (old self).count_called_back(standard, since) }
-
-  // **One that was on record stays as it was, but for a deadline that's brought forward.**
-  claim every name, was in old @instruments {
-    @instruments.get(name) == was
-      or (deadline < was.deadline and @instruments.get(name) == Instrument { ..was, deadline })
-  }
-
-  // **The others get that standard and deadline, and rank as newly added, oldest job first.**
-  claim every name, added in @instruments {
-    (old @instruments).has(name)
-      or (added.standard == standard
-        and added.deadline == deadline
-        and added.arrival >= old @arrivals)
-  }
-
+  claim @has_only_brought_forward(old self, deadline)
+  claim @has_added_as_new(old self, standard, deadline)
   claim @has_added_oldest_first(old self)
 
+  @check_redo(standard, since, today)
+  count = @call_back(standard, since, deadline)
+  @suspend(standard)
+  if today is not none { @mark_start_over(standard) }
+  count
+}
+
+// Refuses with the first reason that applies, in the order that NOTES.md gives.
+fn Lab.check_redo(self, standard: StandardName, since: time.Date, today: Today) {
   if today is some(day) and day < since { fail Refusal.in_future }
   if not @standards.has(standard) { fail Refusal.no_standard }
   if @history.has_dropped(standard, since) { fail Refusal.too_old }
@@ -120,10 +139,25 @@ pub fn Lab.redo(
     (name, job) => @needs_redoing(job, standard, since) and not @instruments.has(name)
   )
   if additions > max_instruments - @instruments.size { fail Refusal.full }
+}
 
-  jobs = @history.jobs_where(job => @needs_redoing(job, standard, since))
+fn Lab.mark_start_over(edit self, standard: StandardName) {
+  edit loan = @loans.get(standard) else return
+  loan.must_start_over = loan.instrument is not none
+}
+
+// Makes each instrument that needs redoing due by the deadline, and returns how many there are.
+fn Lab.call_back(edit self, standard: StandardName, since: time.Date, deadline: time.Date) -> Size {
+  proved require @standards.has(standard)
+  claim @has_called_back(old self, standard, since, deadline)
+  claim result == (old self).count_called_back(standard, since)
+  claim @has_only_brought_forward(old self, deadline)
+  claim @has_added_as_new(old self, standard, deadline)
+  claim @has_added_oldest_first(old self)
+  claim identical(@loans, old @loans)
+
   size_before = @instruments.size
-  @suspended.add(standard)
+  jobs = @history.jobs_where(job => @needs_redoing(job, standard, since))
   for at, job in jobs {
     invariant every done in jobs[..at] {
       @instruments.get(done.instrument) is some(due) and due.deadline <= deadline
@@ -134,8 +168,8 @@ pub fn Lab.redo(
         or @instruments.get(other) == (old @instruments).get(other)
     }
 
-    invariant every other, added in @instruments {
-      added.arrival < old @arrivals or any done in jobs[..at] { done.instrument == other }
+    invariant every other, due in @instruments {
+      due.arrival < old @arrivals or any done in jobs[..at] { done.instrument == other }
     }
 
     invariant @has_added_oldest_first(old self)
@@ -144,27 +178,15 @@ pub fn Lab.redo(
         == if other == standard { @instruments.size - size_before } else { 0 }
     }
 
-    name = job.instrument
-    if edit @instruments.get(name) is some(instrument) {
+    if edit @instruments.get(job.instrument) is some(instrument) {
       if deadline < instrument.deadline { instrument.deadline = deadline }
     } else {
-      @instruments[name] = Instrument { name, standard, deadline, arrival: @arrivals }
-      @arrivals += 1
+      put_on_record(edit @instruments, edit @arrivals, job.instrument, standard, deadline)
     }
   }
 
-  if today is not none and edit @loans.get(standard) is some(loan) {
-    loan.must_start_over = loan.instrument is not none
-  }
-
-  reindex(
-    edit @work_index,
-    standard,
-    @loans,
-    @suspended,
-    @fit_through,
-    added: @instruments.size - size_before,
-  )
+  added = @instruments.size - size_before
+  reindex(edit @work_index, standard, @loans, @suspended, @fit_through, added)
   jobs.size
 }
 
