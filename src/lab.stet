@@ -24,7 +24,12 @@ pub data Instrument {
 
 // The lowest rank goes out first. It doesn't depend on today's date, since each day that passes
 // brings every deadline nearer by the same amount.
-fn Instrument.rank(self) -> (Int, Int) { (@deadline.day_number(), @arrival) }
+//
+// A search works this out for every instrument, so the deadline is written as yyyymmdd, which is
+// much cheaper than its day number.
+fn Instrument.rank(self) -> (Int, Int) {
+  (Int(@deadline.year) * 10_000 + Int(@deadline.month) * 100 + @deadline.day, @arrival)
+}
 
 // The order that SPEC.md and NOTES.md ask for, which `rank` is proved against.
 pub spec fn Instrument.is_ahead_of(self, other: Instrument) -> Bool {
