@@ -43,10 +43,16 @@ pub data Loan {
   must_start_over: Bool = false,  // The instrument was already there at a REDO of the standard.
 }
 
-// The date of a hand-out, a report or a REDO. It's none only in a log from before that command had
-// one, which has to lead to what was confirmed then. So no standard with a date counts as fit, no
-// job is remembered, and a REDO only suspends and calls back.
-pub type Today = time.Date?
+// The date that a hand-out, a report or a REDO goes by.
+//
+// Older builds logged these without a date, and a restart may still run such a log. Each of its
+// commands has to do just what was confirmed at the time, so `:old_log` selects the old rules:
+// - Hand-outs and reports had no date until standards had certificates. So they only meet standards
+//   with no date, and can't show that any other is fit (`has_lapsed`).
+// - Jobs weren't remembered then either (`Lab.finish`).
+// - A REDO had no date until there was `ERR start_over`. It only suspended and called back,
+//   whatever its `since` was (`Lab.check_redo` and `Lab.redo`).
+pub type Today = on(time.Date) | old_log
 
 // `instruments` has all that aren't finished or withdrawn, even those on a bench, so one that's put
 // back keeps its place. A standard is free unless it's in `loans`.

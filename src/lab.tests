@@ -33,14 +33,14 @@ test "an instrument is passed over until its standard is returned, even once the
   lab.add_instrument("probe", "volt", date("2027-01-02"))
   lab.add_instrument("scale", "mass", date("2027-01-03"))
 
-  expect lab.hand_out("ann", date("2027-01-07"))?.name == "meter"
-  expect lab.hand_out("bob", date("2027-01-07"))?.name == "scale"
-  lab.finish("ann", "meter", date("2027-01-07"))
-  expect lab.hand_out("cy", date("2027-01-07")) is none
-  expect lab.hand_out("ann", date("2027-01-07")) fails :busy
+  expect lab.hand_out("ann", :on(date("2027-01-07")))?.name == "meter"
+  expect lab.hand_out("bob", :on(date("2027-01-07")))?.name == "scale"
+  lab.finish("ann", "meter", :on(date("2027-01-07")))
+  expect lab.hand_out("cy", :on(date("2027-01-07"))) is none
+  expect lab.hand_out("ann", :on(date("2027-01-07"))) fails :busy
 
   lab.return_standard("ann", "volt")
-  expect lab.hand_out("cy", date("2027-01-07"))?.name == "probe"
+  expect lab.hand_out("cy", :on(date("2027-01-07")))?.name == "probe"
 }
 
 test "withdrawing keeps the order of ties, and a name that's added again goes behind them" {
@@ -53,22 +53,22 @@ test "withdrawing keeps the order of ties, and a name that's added again goes be
   lab.withdraw("a")
   lab.add_instrument("a", "volt", date("2027-02-01"))
   expect lab.queue(0).rows.map(row => Text(row.name)) == ["b", "c", "d", "a"]
-  expect lab.hand_out("ann", date("2027-01-07"))?.name == "b"
+  expect lab.hand_out("ann", :on(date("2027-01-07")))?.name == "b"
 }
 
 test "a standard is fit through its date, and a suspension outlasts any date" {
   var lab = Lab.new()
   lab.add_standard("volt")
-  expect lab.fitness("volt", date("9999-12-31")) is :fit
+  expect lab.fitness("volt", :on(date("9999-12-31"))) is :fit
 
   lab.certify("volt", date("2027-01-07"))
-  expect lab.fitness("volt", date("2027-01-07")) is :fit
-  expect lab.fitness("volt", date("2027-01-08")) is :lapsed
+  expect lab.fitness("volt", :on(date("2027-01-07"))) is :fit
+  expect lab.fitness("volt", :on(date("2027-01-08"))) is :lapsed
 
   lab.suspend("volt")
-  expect lab.fitness("volt", date(each("2027-01-07", "2027-01-08"))) is :suspended
+  expect lab.fitness("volt", :on(date(each("2027-01-07", "2027-01-08")))) is :suspended
   lab.certify("volt", date("2026-01-07"))
-  expect lab.fitness("volt", date("2027-01-07")) is :lapsed
+  expect lab.fitness("volt", :on(date("2027-01-07"))) is :lapsed
 }
 
 // ## Keeping a standard
@@ -86,7 +86,7 @@ fn lab_with_box(due: Str) -> Lab {
 }
 
 fn Lab.ask_for_more(edit self) -> Text {
-  @hand_out_more("ann", "volt", false, date("2027-01-07"))
+  @hand_out_more("ann", "volt", false, :on(date("2027-01-07")))
   contents(@bench("ann"))
 }
 
@@ -103,7 +103,7 @@ test "MORE gives way to an earlier deadline, but only while that instrument can 
     0 => lab.suspend("ohm")
     1 => lab.certify("ohm", date("2027-01-06"))
     2 => lab.withdraw("box")
-    else => expect lab.hand_out("bob", date("2027-01-07"))?.name == "box"
+    else => expect lab.hand_out("bob", :on(date("2027-01-07")))?.name == "box"
   }
 
   expect lab.ask_for_more() == "meter and volt"
@@ -114,8 +114,8 @@ test "MORE gives way to an earlier deadline, but only while that instrument can 
 // Ann does an instrument that's added for her.
 fn Lab.do_job(edit self, name: InstrumentName, standard: StandardName, today: time.Date) {
   @add_instrument(name, standard, today)
-  expect @hand_out("ann", today)?.name == name
-  @finish("ann", name, today)
+  expect @hand_out("ann", :on(today))?.name == name
+  @finish("ann", name, :on(today))
   @return_standard("ann", standard)
 }
 
@@ -129,12 +129,14 @@ test "a REDO that would pass 100,000 instruments is refused, and one that reache
   lab.do_job("b", "volt", today)
   for i in 0..99_999 { lab.add_instrument(InstrumentName("i{i}"), "ohm", deadline) }
 
-  expect lab.redo("volt", today, deadline, today) fails :full
-  expect lab.fitness("volt", today) is :fit and lab.queue(0).total == 99_999
+  expect lab.redo("volt", today, deadline, :on(today)) fails :full
+  expect lab.fitness("volt", :on(today)) is :fit and lab.queue(0).total == 99_999
 
   lab.withdraw("i0")
-  expect lab.redo("volt", today, deadline, today) == 2
-  expect lab.redo("volt", today, deadline, today) == 2  // Those that are on record need no room.
+  expect lab.redo("volt", today, deadline, :on(today)) == 2
+
+  // Those that are on record need no room.
+  expect lab.redo("volt", today, deadline, :on(today)) == 2
   expect lab.queue(0).total == 100_000
 }
 
@@ -147,14 +149,14 @@ test "the newest 200,000 jobs are remembered, and a REDO that needs an older one
     lab.do_job(InstrumentName("i{i}"), "volt", day(if i == 0 { 0 } else { 1 }))
   }
 
-  expect lab.redo("volt", day(0), day(9), day(2)) fails :full
+  expect lab.redo("volt", day(0), day(9), :on(day(2))) fails :full
 
   lab.do_job("extra", "ohm", day(2))
   expect lab.trace("volt", 199_998)?.rows.map(job => Text(job.instrument)) == ["i1"]
-  expect lab.redo("volt", day(0), day(9), day(2)) fails :too_old
-  expect lab.redo("volt", day(1), day(9), day(2)) fails :full
-  expect lab.fitness("volt", day(2)) is :fit
-  expect lab.redo("ohm", day(0), day(9), day(2)) == 1
+  expect lab.redo("volt", day(0), day(9), :on(day(2))) fails :too_old
+  expect lab.redo("volt", day(1), day(9), :on(day(2))) fails :full
+  expect lab.fitness("volt", :on(day(2))) is :fit
+  expect lab.redo("ohm", day(0), day(9), :on(day(2))) == 1
 }
 
 // ## Against the model
@@ -171,16 +173,16 @@ fn Lab.run(edit self, step: Step, today: time.Date, is_anyone_waiting: Bool) {
     :certify(reference, last_day) => @certify(StandardName(reference.name), day(last_day))
     :suspend(reference) => @suspend(StandardName(reference.name))
     :redo(reference, since, deadline) =>
-      _ = @redo(StandardName(reference.name), day(since), day(deadline), today)
+      _ = @redo(StandardName(reference.name), day(since), day(deadline), :on(today))
     :withdraw(item) => @withdraw(InstrumentName(item.name))
-    :hand_out(person) => _ = @hand_out(Technician(person.name), today)
+    :hand_out(person) => _ = @hand_out(Technician(person.name), :on(today))
     :more(person, reference) => @hand_out_more(
       Technician(person.name),
       StandardName(reference.name),
       is_anyone_waiting,
-      today,
+      :on(today),
     )
-    :finish(person, item) => @finish(Technician(person.name), InstrumentName(item.name), today)
+    :finish(person, item) => @finish(Technician(person.name), InstrumentName(item.name), :on(today))
     :put_back(person, item) => @put_back(Technician(person.name), InstrumentName(item.name))
     :return_standard(person, reference) =>
       @return_standard(Technician(person.name), StandardName(reference.name))
@@ -204,13 +206,13 @@ fn take_step(edit lab: Lab, edit model: Model, step: Step) {
   today = day(model.today)
   expect refusal_of(() => lab.run(step, today, model.is_anyone_waiting))
     == refusal_of(() => model.run(step))
-  expect lab.has_work(today) == (model.next() is not none)
+  expect lab.has_work(:on(today)) == (model.next() is not none)
 
   // A lab that has just been loaded has no index, and this one gets its own after a first step.
   var loaded = bytes.try_decode<Lab>(bytes.encode(lab)) else panic("the lab doesn't open")
-  expect loaded.has_work(today) == lab.has_work(today)
+  expect loaded.has_work(:on(today)) == lab.has_work(:on(today))
   loaded.build_work_index()
-  expect loaded.has_work(today) == lab.has_work(today)
+  expect loaded.has_work(:on(today)) == lab.has_work(:on(today))
   lab.build_work_index()
 
   expect lab.queue(0).rows.map(row => "{row.name} {row.standard} {row.deadline}")

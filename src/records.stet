@@ -25,9 +25,13 @@ pub type Command =
 
 pub Command is Bytes
 
-// What the log holds. A technician's command and a REDO have their date, so that a replay gives the
-// same result.
-pub data Entry { command: Command, today: Today }
+// These are logged with their date, so that a replay gives the same result. The rest need none.
+spec fn Command.needs_date(self) -> Bool {
+  self is :hand_out(_) | :hand_out_more(_, _, _) | :report(_, _) | :redo(_, _, _)
+}
+
+// What the log holds.
+pub data Entry { command: Command, today: time.Date? }
 
 pub Entry is Bytes {
   is_saved = true
@@ -35,6 +39,11 @@ pub Entry is Bytes {
 
   // Before standards had dates, the log held just the commands.
   fn upgrade(take old: Command) -> Entry { Entry { command: old, today: none } }
+}
+
+// The date for a command that needs one. `execute` always logs it, so only an old log can lack it.
+fn today_of(logged: time.Date?) -> Today {
+  if logged is some(date) { :on(date) } else { :old_log }
 }
 
 // A technician's command is answered with their bench as it then is.
@@ -141,7 +150,9 @@ spec fn Command.was_carried_out(self, before: Lab, after: Lab, today: Today) -> 
   }
 }
 
-fn apply(edit state: Lab, command: Command, today: Today) -> Answer {
+fn apply(edit state: Lab, command: Command, logged: time.Date?) -> Answer {
+  spec today = today_of(logged)
+
   // **A command is carried out if it's allowed, and otherwise changes nothing.**
   claim succeeds == command.is_allowed(old state, today)
   claim if succeeds {
@@ -158,7 +169,7 @@ fn apply(edit state: Lab, command: Command, today: Today) -> Answer {
   }
 
   // **The desk changes no bench, except that a REDO has the work on its standard start over.**
-  claim if succeeds and command is :redo(standard, _, _) and today is not none {
+  claim if succeeds and command is :redo(standard, _, _) and today is not :old_log {
     state.has_stopped_work(old state, standard)
   } else {
     command.sender() is not none or state.loans == old state.loans
@@ -195,7 +206,7 @@ fn apply(edit state: Lab, command: Command, today: Today) -> Answer {
   }
 
   // **An accepted DONE is remembered, and no other command changes which jobs are.**
-  claim if succeeds and command is :report(technician, :finished(name)) and today is some(date) {
+  claim if succeeds and command is :report(technician, :finished(name)) and today is :on(date) {
     state.history.ends_with(name, (old state).instruments[name].standard, technician, date)
   } else {
     state.history.jobs == old state.history.jobs
@@ -254,18 +265,19 @@ fn apply(edit state: Lab, command: Command, today: Today) -> Answer {
       state.suspend(standard)
       :done
     }
-    :redo(standard, since, deadline) => :called_back(state.redo(standard, since, deadline, today))
+    :redo(standard, since, deadline) =>
+      :called_back(state.redo(standard, since, deadline, today_of(logged)))
     :hand_out(technician) => {
-      _ = state.hand_out(technician, today)
+      _ = state.hand_out(technician, today_of(logged))
       :bench(state.bench(technician))
     }
     :hand_out_more(technician, standard, is_anyone_waiting) => {
-      state.hand_out_more(technician, standard, is_anyone_waiting, today)
+      state.hand_out_more(technician, standard, is_anyone_waiting, today_of(logged))
       :bench(state.bench(technician))
     }
     :report(technician, news) => {
       match news {
-        :finished(instrument) => state.finish(technician, instrument, today)
+        :finished(instrument) => state.finish(technician, instrument, today_of(logged))
         :put_back(instrument) => state.put_back(technician, instrument)
         :returned(standard) => state.return_standard(technician, standard)
       }
@@ -276,7 +288,10 @@ fn apply(edit state: Lab, command: Command, today: Today) -> Answer {
 }
 
 // Returns once the command is on disk.
-fn execute(command: Command, today: Today = none) -> Answer {
+fn execute(command: Command, today: time.Date? = none) -> Answer {
+  // **No new command can be taken for one from an old log.**
+  proved require (today is not none) == command.needs_date()
+
   claim before state_machine.execute<Lab, Entry>(_, sent) { sent == Entry { command, today } }
   claim state_machine.execute.calls.size == 1
   claim if succeeds {
@@ -382,7 +397,7 @@ pub fn report(technician: Technician, news: Report, today: time.Date) -> Bench {
 
 fn find(state: Lab, query: Query) -> Finding {
   claim if query is :bench(technician) { result == :bench(state.bench(technician)) }
-  claim if query is :has_work(today) { result == :has_work(state.has_work(today)) }
+  claim if query is :has_work(today) { result == :has_work(state.has_work(:on(today))) }
 
   match query {
     :queue(skip) => :queue(state.queue(skip))
@@ -390,7 +405,7 @@ fn find(state: Lab, query: Query) -> Finding {
     :certificates(skip, today) => :certificates(state.certificates(skip, today))
     :jobs(standard, skip) => :jobs(state.trace(standard, skip))
     :bench(technician) => :bench(state.bench(technician))
-    :has_work(today) => :has_work(state.has_work(today))
+    :has_work(today) => :has_work(state.has_work(:on(today)))
   }
 }
 

@@ -86,7 +86,7 @@ pub fn Lab.finish(edit self, technician: Technician, name: InstrumentName, today
   }
 
   // **The job is remembered, and no other is forgotten unless it's the oldest of 200,000.**
-  claim if succeeds and today is some(date) {
+  claim if succeeds and today is :on(date) {
     @history.ends_with(name, (old @instruments)[name].standard, technician, date)
       and @history.keeps_other_jobs(old @history, name, 200_000)
       and @history.tracks_drops(old @history)
@@ -100,7 +100,10 @@ pub fn Lab.finish(edit self, technician: Technician, name: InstrumentName, today
   @put_back(technician, name)
   @instruments.swap_remove(name)
   reindex(edit @work_index, standard, @loans, @suspended, @fit_through, added: -1)
-  if today is some(date) { @history.remember(name, standard, technician, date) }
+  match today {
+    :on(date) => @history.remember(name, standard, technician, date)
+    :old_log => {}
+  }
 }
 
 pub fn Lab.return_standard(edit self, technician: Technician, standard: StandardName) {

@@ -7,7 +7,7 @@ pub type Fitness = fit | lapsed | suspended
 // The rule as README.md gives it, which `fitness` is proved against.
 pub spec fn Lab.is_fit(self, standard: StandardName, today: Today) -> Bool {
   not @suspended.has(standard) and match @fit_through.get(standard) {
-    some(last_day) => today is some(day) and day <= last_day
+    some(last_day) => today is :on(day) and day <= last_day
     none => true
   }
 }
@@ -22,8 +22,10 @@ fn Lab.fitness(self, standard: StandardName, today: Today) -> Fitness {
 
 fn has_lapsed(fit_through: time.Date?, today: Today) -> Bool {
   last_day = fit_through else return false
-  day = today else return true
-  last_day < day
+  match today {
+    :on(day) => last_day < day
+    :old_log => true
+  }
 }
 
 // Every other standard has the date and the suspension that it had `before`.

@@ -50,7 +50,7 @@ pub data Certificate { standard: StandardName, fitness: Fitness, last_day: time.
 pub fn Lab.certificates(self, skip: Size, today: time.Date) -> Page<Certificate> {
   var rows = @standards.map(standard => Certificate {
     standard,
-    fitness: @fitness(standard, today),
+    fitness: @fitness(standard, :on(today)),
     last_day: @fit_through.get(standard),
   })
 

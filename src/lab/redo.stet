@@ -22,7 +22,7 @@ pub spec fn Lab.accepts_redo(self, standard: StandardName, since: time.Date, tod
   additions = @history.jobs.values().count(
     job => @calls_back(job.instrument, standard, since) and not @instruments.has(job.instrument)
   )
-  (if today is some(day) { since <= day })
+  (if today is :on(day) { since <= day })
     and @standards.has(standard)
     and not @history.has_dropped(standard, since)
     and @instruments.size + additions <= 100_000
@@ -110,7 +110,7 @@ pub fn Lab.redo(
     @suspended.has(standard) and @has_called_back(old self, standard, since, deadline)
   }
 
-  claim if succeeds and today is not none {
+  claim if succeeds and today is not :old_log {
     @has_stopped_work(old self, standard)
   } else {
     identical(@loans, old @loans)
@@ -125,13 +125,17 @@ pub fn Lab.redo(
   @check_redo(standard, since, today)
   count = @call_back(standard, since, deadline)
   @suspend(standard)
-  if today is not none { @mark_start_over(standard) }
+  if today is not :old_log { @mark_start_over(standard) }
   count
 }
 
 // Refuses with the first reason that applies, in the order that NOTES.md gives.
 fn Lab.check_redo(self, standard: StandardName, since: time.Date, today: Today) {
-  if today is some(day) and day < since { fail Refusal.in_future }
+  match today {
+    :on(day) => if day < since { fail Refusal.in_future }
+    :old_log => {}
+  }
+
   if not @standards.has(standard) { fail Refusal.no_standard }
   if @history.has_dropped(standard, since) { fail Refusal.too_old }
 
