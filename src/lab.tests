@@ -10,7 +10,7 @@ test "instruments rank by deadline, and then by which was added first" {
   lab.add_instrument("tie-z", "volt", date("2027-02-01"))
   lab.add_instrument("tie-a", "volt", date("2027-02-01"))
   lab.add_instrument("overdue", "volt", date("2026-12-31"))
-  expect lab.queue(0).rows.map(row => Text(row.name)) == ["overdue", "tie-z", "tie-a", "far"]
+  expect lab.list_queue(0).rows.map(row => Text(row.name)) == ["overdue", "tie-z", "tie-a", "far"]
 }
 
 test "a listing shows a thousand rows at a time" {
@@ -20,9 +20,9 @@ test "a listing shows a thousand rows at a time" {
     lab.add_instrument(InstrumentName("i{i}"), "volt", date("2027-02-01"))
   }
 
-  expect lab.queue(0).rows.size == 1_000 and lab.queue(0).total == 1_001
-  expect lab.queue(1_000).rows.map(row => Text(row.name)) == ["i1000"]
-  expect lab.queue(5_000).rows.is_empty()
+  expect lab.list_queue(0).rows.size == 1_000 and lab.list_queue(0).total == 1_001
+  expect lab.list_queue(1_000).rows.map(row => Text(row.name)) == ["i1000"]
+  expect lab.list_queue(5_000).rows.is_empty()
 }
 
 test "an instrument is passed over until its standard is returned, even once the work is done" {
@@ -52,7 +52,7 @@ test "withdrawing keeps the order of ties, and a name that's added again goes be
 
   lab.withdraw("a")
   lab.add_instrument("a", "volt", date("2027-02-01"))
-  expect lab.queue(0).rows.map(row => Text(row.name)) == ["b", "c", "d", "a"]
+  expect lab.list_queue(0).rows.map(row => Text(row.name)) == ["b", "c", "d", "a"]
   expect lab.hand_out("ann", :on(date("2027-01-07")))?.name == "b"
 }
 
@@ -130,14 +130,14 @@ test "a REDO that would pass 100,000 instruments is refused, and one that reache
   for i in 0..99_999 { lab.add_instrument(InstrumentName("i{i}"), "ohm", deadline) }
 
   expect lab.redo("volt", today, deadline, :on(today)) fails :full
-  expect lab.fitness("volt", :on(today)) is :fit and lab.queue(0).total == 99_999
+  expect lab.fitness("volt", :on(today)) is :fit and lab.list_queue(0).total == 99_999
 
   lab.withdraw("i0")
   expect lab.redo("volt", today, deadline, :on(today)) == 2
 
   // Those that are on record need no room.
   expect lab.redo("volt", today, deadline, :on(today)) == 2
-  expect lab.queue(0).total == 100_000
+  expect lab.list_queue(0).total == 100_000
 }
 
 test "the newest 200,000 jobs are remembered, and a REDO that needs an older one is refused" {
@@ -176,7 +176,7 @@ fn Lab.run(edit self, step: Step, today: time.Date, is_anyone_waiting: Bool) {
       _ = @redo(StandardName(reference.name), day(since), day(deadline), :on(today))
     :withdraw(item) => @withdraw(InstrumentName(item.name))
     :hand_out(person) => _ = @hand_out(Technician(person.name), :on(today))
-    :more(person, reference) => @hand_out_more(
+    :hand_out_more(person, reference) => @hand_out_more(
       Technician(person.name),
       StandardName(reference.name),
       is_anyone_waiting,
@@ -215,7 +215,7 @@ fn take_step(edit lab: Lab, edit model: Model, step: Step) {
   expect loaded.has_work(:on(today)) == lab.has_work(:on(today))
   lab.build_work_index()
 
-  expect lab.queue(0).rows.map(row => "{row.name} {row.standard} {row.deadline}")
+  expect lab.list_queue(0).rows.map(row => "{row.name} {row.standard} {row.deadline}")
     == model.queue().map(entry => "{entry.item.name} {entry.needs.name} {day(entry.deadline)}")
   for held in model.certificates {
     page = lab.trace(StandardName(held.reference.name), 0) else panic("it's on record")
@@ -260,7 +260,7 @@ test "the lab agrees with the model over a long run, as the date moves either wa
       }
       7 => :certify(reference, 2)
       8 => :redo(reference, rng.below(5) - 2, rng.below(5) - 2)
-      9 => :more(person, reference)
+      9 => :hand_out_more(person, reference)
       else => :return_standard(person, reference)
     }
 

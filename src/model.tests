@@ -15,7 +15,7 @@ pub type Step =
   | suspend(Reference)
   | redo(Reference, since: Offset, deadline: Offset)
   | hand_out(Person)
-  | more(Person, Reference)
+  | hand_out_more(Person, Reference)
   | finish(Person, Item)
   | put_back(Person, Item)
   | return_standard(Person, Reference)
@@ -125,7 +125,7 @@ pub fn Model.run(edit self, step: Step) {
       @out.push((next.needs, person))
       @give(person, next.item)
     }
-    :more(person, reference) => {
+    :hand_out_more(person, reference) => {
       if not @out.has((reference, person)) { fail Refusal.not_yours }
       if @entries.any(entry => entry.holder == person) { fail Refusal.unfinished }
       if @is_anyone_waiting { return }

@@ -4,6 +4,7 @@ import ./names { InstrumentName, StandardName, Technician }
 import ./records { Report }
 import ./refusal { Refusal }
 
+// A request keeps its name in every file that it passes through, down to the Lab's method.
 pub type Request =
   | add_standard(StandardName)
   | add_instrument(name: InstrumentName, standard: StandardName, deadline: time.Date)
@@ -14,11 +15,11 @@ pub type Request =
   | list_queue(skip: Size)
   | list_standards(skip: Size)
   | list_certificates(skip: Size)
-  | list_jobs(StandardName, skip: Size)
+  | trace(StandardName, skip: Size)
   | count_waiting
-  | hello(Technician)
-  | next
-  | more(StandardName)
+  | sign_in(Technician)
+  | hand_out
+  | hand_out_more(StandardName)
   | report(Report)
 
 pub fn parse(line: [u8]) -> Request {
@@ -37,15 +38,15 @@ pub fn parse(line: [u8]) -> Request {
     ["STANDARDS", skip] => :list_standards(parse_skip(skip))
     ["CERTIFICATES"] => :list_certificates(0)
     ["CERTIFICATES", skip] => :list_certificates(parse_skip(skip))
-    ["TRACE", name] => :list_jobs(parse_standard(name), 0)
-    ["TRACE", name, skip] => :list_jobs(parse_standard(name), parse_skip(skip))
+    ["TRACE", name] => :trace(parse_standard(name), 0)
+    ["TRACE", name, skip] => :trace(parse_standard(name), parse_skip(skip))
     ["WAITING"] => :count_waiting
-    ["HELLO", name] => :hello(parse_technician(name))
-    ["NEXT"] => :next
-    ["MORE", name] => :more(parse_standard(name))
-    ["DONE", name] => :report(:finished(parse_instrument(name)))
+    ["HELLO", name] => :sign_in(parse_technician(name))
+    ["NEXT"] => :hand_out
+    ["MORE", name] => :hand_out_more(parse_standard(name))
+    ["DONE", name] => :report(:finish(parse_instrument(name)))
     ["PUTBACK", name] => :report(:put_back(parse_instrument(name)))
-    ["RETURN", name] => :report(:returned(parse_standard(name)))
+    ["RETURN", name] => :report(:return_standard(parse_standard(name)))
     else => fail Refusal.bad_command
   }
 }

@@ -10,7 +10,7 @@ import ./names { InstrumentName, StandardName, Technician }
 import ./refusal { Refusal }
 
 // What a technician can say about their bench.
-pub type Report = finished(InstrumentName) | put_back(InstrumentName) | returned(StandardName)
+pub type Report = finish(InstrumentName) | put_back(InstrumentName) | return_standard(StandardName)
 
 pub type Command =
   | add_standard(StandardName)
@@ -24,6 +24,9 @@ pub type Command =
   | hand_out_more(Technician, StandardName, is_anyone_waiting: Bool)
 
 pub Command is Bytes
+
+// The log keeps the names that these cases were first saved under.
+pub Report is Bytes { finish as "finished", return_standard as "returned" }
 
 // These are logged with their date, so that a replay gives the same result. The rest need none.
 spec fn Command.needs_date(self) -> Bool {
@@ -47,21 +50,21 @@ fn today_of(logged: time.Date?) -> Today {
 }
 
 // A technician's command is answered with their bench as it then is.
-pub type Answer = done | called_back(Size) | bench(Bench)
+pub type Answer = ok | called_back(Size) | bench(Bench)
 
 pub type Query =
-  | queue(skip: Size)
-  | standards(skip: Size)
-  | certificates(skip: Size, today: time.Date)
-  | jobs(StandardName, skip: Size)
+  | list_queue(skip: Size)
+  | list_standards(skip: Size)
+  | list_certificates(skip: Size, today: time.Date)
+  | trace(StandardName, skip: Size)
   | bench(Technician)
   | has_work(today: time.Date)
 
 pub type Finding =
-  | queue(Page<Instrument>)
-  | standards(Page<Whereabouts>)
-  | certificates(Page<Certificate>)
-  | jobs(Page<Job>?)
+  | list_queue(Page<Instrument>)
+  | list_standards(Page<Whereabouts>)
+  | list_certificates(Page<Certificate>)
+  | trace(Page<Job>?)
   | bench(Bench)
   | has_work(Bool)
 
@@ -110,9 +113,9 @@ spec fn Command.is_allowed(self, state: Lab, today: Today) -> Bool {
     :certify(standard, _) | :suspend(standard) => state.standards.has(standard)
     :redo(standard, since, _) => state.accepts_redo(standard, since, today)
     :hand_out(technician) => state.is_idle(technician)
-    :report(technician, :finished(name)) => state.accepts_done(technician, name, today)
+    :report(technician, :finish(name)) => state.accepts_done(technician, name, today)
     :report(technician, :put_back(name)) => state.has_on_bench(technician, name)
-    :report(technician, :returned(standard))
+    :report(technician, :return_standard(standard))
       | :hand_out_more(technician, standard, _) => state.loans.get(standard)
         == Loan { technician, instrument: none }
   }
@@ -141,11 +144,11 @@ spec fn Command.was_carried_out(self, before: Lab, after: Lab, today: Today) -> 
     :hand_out_more(technician, standard, is_anyone_waiting) => after.loans.get(standard)?.technician
         == technician
       and after.has_answered_more(before, standard, is_anyone_waiting, today)
-    :report(technician, :finished(name)) =>
+    :report(technician, :finish(name)) =>
       not after.instruments.has(name) and after.bench(technician) is :holding(_)
     :report(technician, :put_back(name)) =>
       after.instruments.has(name) and after.bench(technician) is :holding(_)
-    :report(technician, :returned(standard)) =>
+    :report(technician, :return_standard(standard)) =>
       not after.loans.has(standard) and after.is_idle(technician)
   }
 }
@@ -170,7 +173,7 @@ fn apply(edit state: Lab, command: Command, logged: time.Date?) -> Answer {
 
   // **The desk changes no bench, except that a REDO has the work on its standard start over.**
   claim if succeeds and command is :redo(standard, _, _) and today is not :old_log {
-    state.has_stopped_work(old state, standard)
+    state.has_marked_start_over(old state, standard)
   } else {
     command.sender() is not none or state.loans == old state.loans
   }
@@ -180,7 +183,7 @@ fn apply(edit state: Lab, command: Command, logged: time.Date?) -> Answer {
   claim every standard, loan in old state.loans {
     if loan.must_start_over and loan.instrument is some(name) {
       state.instruments.has(name)
-        and not (succeeds and command is :report(_, :finished(done)) and done == name)
+        and not (succeeds and command is :report(_, :finish(done)) and done == name)
         and (state.loans.get(standard) == loan
           or command == :report(loan.technician, :put_back(name)))
     }
@@ -189,7 +192,7 @@ fn apply(edit state: Lab, command: Command, logged: time.Date?) -> Answer {
   // **A standard stays with its technician unless they sent its return.**
   claim every standard, loan in old state.loans {
     state.loans.get(standard)?.technician == loan.technician
-      or command == :report(loan.technician, :returned(standard))
+      or command == :report(loan.technician, :return_standard(standard))
   }
 
   // **Nothing is added to the records, changed or removed, except what the command names.**
@@ -200,13 +203,13 @@ fn apply(edit state: Lab, command: Command, logged: time.Date?) -> Answer {
 
   claim every name: InstrumentName {
     state.instruments.get(name) == (old state).instruments.get(name)
-      or (command is :add_instrument(named, _, _) | :report(_, :finished(named)) and named == name)
+      or (command is :add_instrument(named, _, _) | :report(_, :finish(named)) and named == name)
       or command == :withdraw(name)
       or (command is :redo(standard, since, _) and (old state).calls_back(name, standard, since))
   }
 
   // **An accepted DONE is remembered, and no other command changes which jobs are.**
-  claim if succeeds and command is :report(technician, :finished(name)) and today is :on(date) {
+  claim if succeeds and command is :report(technician, :finish(name)) and today is :on(date) {
     state.history.ends_with(name, (old state).instruments[name].standard, technician, date)
   } else {
     state.history.jobs == old state.history.jobs
@@ -247,23 +250,23 @@ fn apply(edit state: Lab, command: Command, logged: time.Date?) -> Answer {
   match command {
     :add_standard(name) => {
       state.add_standard(name)
-      :done
+      :ok
     }
     :add_instrument(name, standard, deadline) => {
       state.add_instrument(name, standard, deadline)
-      :done
+      :ok
     }
     :withdraw(name) => {
       state.withdraw(name)
-      :done
+      :ok
     }
     :certify(standard, last_day) => {
       state.certify(standard, last_day)
-      :done
+      :ok
     }
     :suspend(standard) => {
       state.suspend(standard)
-      :done
+      :ok
     }
     :redo(standard, since, deadline) =>
       :called_back(state.redo(standard, since, deadline, today_of(logged)))
@@ -277,9 +280,9 @@ fn apply(edit state: Lab, command: Command, logged: time.Date?) -> Answer {
     }
     :report(technician, news) => {
       match news {
-        :finished(instrument) => state.finish(technician, instrument, today_of(logged))
+        :finish(instrument) => state.finish(technician, instrument, today_of(logged))
         :put_back(instrument) => state.put_back(technician, instrument)
-        :returned(standard) => state.return_standard(technician, standard)
+        :return_standard(standard) => state.return_standard(technician, standard)
       }
 
       :bench(state.bench(technician))
@@ -400,10 +403,10 @@ fn find(state: Lab, query: Query) -> Finding {
   claim if query is :has_work(today) { result == :has_work(state.has_work(:on(today))) }
 
   match query {
-    :queue(skip) => :queue(state.queue(skip))
-    :standards(skip) => :standards(state.whereabouts(skip))
-    :certificates(skip, today) => :certificates(state.certificates(skip, today))
-    :jobs(standard, skip) => :jobs(state.trace(standard, skip))
+    :list_queue(skip) => :list_queue(state.list_queue(skip))
+    :list_standards(skip) => :list_standards(state.list_standards(skip))
+    :list_certificates(skip, today) => :list_certificates(state.list_certificates(skip, today))
+    :trace(standard, skip) => :trace(state.trace(standard, skip))
     :bench(technician) => :bench(state.bench(technician))
     :has_work(today) => :has_work(state.has_work(:on(today)))
   }
@@ -421,23 +424,23 @@ fn look_up(query: Query) -> Finding {
 
 const wrong_finding = "a finding has the same case as its query"
 
-pub fn queue(skip: Size) -> Page<Instrument> {
-  :queue(page) = look_up(:queue(skip)) else panic(wrong_finding)
+pub fn list_queue(skip: Size) -> Page<Instrument> {
+  :list_queue(page) = look_up(:list_queue(skip)) else panic(wrong_finding)
   page
 }
 
-pub fn standards(skip: Size) -> Page<Whereabouts> {
-  :standards(page) = look_up(:standards(skip)) else panic(wrong_finding)
+pub fn list_standards(skip: Size) -> Page<Whereabouts> {
+  :list_standards(page) = look_up(:list_standards(skip)) else panic(wrong_finding)
   page
 }
 
-pub fn certificates(skip: Size, today: time.Date) -> Page<Certificate> {
-  :certificates(page) = look_up(:certificates(skip, today)) else panic(wrong_finding)
+pub fn list_certificates(skip: Size, today: time.Date) -> Page<Certificate> {
+  :list_certificates(page) = look_up(:list_certificates(skip, today)) else panic(wrong_finding)
   page
 }
 
-pub fn jobs(standard: StandardName, skip: Size) -> Page<Job> {
-  :jobs(page) = look_up(:jobs(standard, skip)) else panic(wrong_finding)
+pub fn trace(standard: StandardName, skip: Size) -> Page<Job> {
+  :trace(page) = look_up(:trace(standard, skip)) else panic(wrong_finding)
   page else fail Refusal.no_standard
 }
 

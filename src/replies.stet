@@ -19,20 +19,22 @@ pub fn bench(contents: Bench, today: time.Date) -> Text {
   }
 }
 
-pub fn queue(page: Page<Instrument>, today: time.Date) -> Text {
+pub fn list_queue(page: Page<Instrument>, today: time.Date) -> Text {
   listing(page.total, page.rows.map(instrument => describe(instrument, today)))
 }
 
-pub fn standards(page: Page<Whereabouts>) -> Text { listing(page.total, page.rows.map(locate)) }
+pub fn list_standards(page: Page<Whereabouts>) -> Text {
+  listing(page.total, page.rows.map(locate))
+}
 
-pub fn certificates(page: Page<Certificate>, today: time.Date) -> Text {
+pub fn list_certificates(page: Page<Certificate>, today: time.Date) -> Text {
   listing(page.total, page.rows.map(row => {
     last_day = row.last_day else return "{row.standard} {row.fitness.name} - -"
     "{row.standard} {row.fitness.name} {last_day} {calendar.days_left(today, last_day)}"
   }))
 }
 
-pub fn jobs(page: Page<Job>) -> Text {
+pub fn trace(page: Page<Job>) -> Text {
   listing(page.total, page.rows.map(job => "{job.instrument} {job.technician} {job.date}"))
 }
 

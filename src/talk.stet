@@ -114,13 +114,13 @@ fn respond(
   claim session?.badge.technician == (old session)?.badge.technician
     or (old session is none
       and session is some(begun)
-      and request == :hello(begun.badge.technician))
+      and request == :sign_in(begun.badge.technician))
   claim before records.hand_out(technician, _) {
-    request is :next and (old session)?.badge.technician == technician
+    request is :hand_out and (old session)?.badge.technician == technician
   }
 
   claim before records.hand_out_more(technician, standard, _, _) {
-    request == :more(standard) and (old session)?.badge.technician == technician
+    request == :hand_out_more(standard) and (old session)?.badge.technician == technician
   }
 
   claim before records.report(technician, news, _) {
@@ -162,19 +162,19 @@ fn respond(
     :certify(_, _) => records.certify called
     :suspend(_) => records.suspend called
     :redo(_, _, _) => records.redo called
-    :next => (old session)?.bench != :idle or floor.wait_for_instrument called
-    :more(_) => old session is none or records.hand_out_more called
+    :hand_out => (old session)?.bench != :idle or floor.wait_for_instrument called
+    :hand_out_more(_) => old session is none or records.hand_out_more called
     :report(_) => old session is none or records.report called
-    :hello(_)
+    :sign_in(_)
       | :list_queue(_)
       | :list_standards(_)
       | :list_certificates(_)
-      | :list_jobs(_, _)
+      | :trace(_, _)
       | :count_waiting => true
   }
 
   // The session's copy of the bench is the one in its latest reply.
-  claim if succeeds and request is :hello(_) | :next | :more(_) | :report(_) {
+  claim if succeeds and request is :sign_in(_) | :hand_out | :hand_out_more(_) | :report(_) {
     session is some(current) and describes(result, current.bench)
   } else {
     session?.bench == (old session)?.bench
@@ -193,7 +193,7 @@ fn respond(
   }
 
   // **MORE takes no place in line.**
-  claim if request is :more(_) { Floor.join never called }
+  claim if request is :hand_out_more(_) { Floor.join never called }
 
   // **Nothing is confirmed until it's saved, and a technician is told what was saved as theirs.**
   claim if succeeds {
@@ -204,16 +204,13 @@ fn respond(
       :certify(_, _) => records.certify returned _
       :suspend(_) => records.suspend returned _
       :redo(_, _, _) => last records.redo returned count and result == "OK {count}"
-      :hello(technician) =>
+      :sign_in(technician) =>
         last records.bench(technician) returned saved and describes(result, saved)
-      :next => last records.hand_out returned some(saved) and describes(result, :working(saved))
-      :more(_) => last records.hand_out_more returned saved and describes(result, saved)
+      :hand_out => last records.hand_out returned some(saved) and describes(result, :working(saved))
+      :hand_out_more(_) => last records.hand_out_more returned saved and describes(result, saved)
       :report(_) => last records.report returned saved and describes(result, saved)
-      :list_queue(_)
-        | :list_standards(_)
-        | :list_certificates(_)
-        | :list_jobs(_, _)
-        | :count_waiting => true
+      :list_queue(_) | :list_standards(_) | :list_certificates(_) | :trace(_, _) | :count_waiting =>
+        true
     }
   }
 
@@ -242,15 +239,15 @@ fn respond(
       count = records.redo(standard, since, deadline, calendar.today(lab_zone))
       "OK {count}"
     }
-    :list_queue(skip) => replies.queue(records.queue(skip), calendar.today(lab_zone))
-    :list_standards(skip) => replies.standards(records.standards(skip))
+    :list_queue(skip) => replies.list_queue(records.list_queue(skip), calendar.today(lab_zone))
+    :list_standards(skip) => replies.list_standards(records.list_standards(skip))
     :list_certificates(skip) => {
       today = calendar.today(lab_zone)
-      replies.certificates(records.certificates(skip, today), today)
+      replies.list_certificates(records.list_certificates(skip, today), today)
     }
-    :list_jobs(standard, skip) => replies.jobs(records.jobs(standard, skip))
+    :trace(standard, skip) => replies.trace(records.trace(standard, skip))
     :count_waiting => "OK {Floor.count_waiting()}"
-    :hello(technician) => {
+    :sign_in(technician) => {
       if session is not none { fail Refusal.signed_in }
       badge = Floor.sign_in(technician) else fail Refusal.name_in_use
       bench = records.bench(technician)
@@ -258,13 +255,13 @@ fn respond(
       stay_open_while_alive(edit connection)
       replies.bench(bench, calendar.today(lab_zone))
     }
-    :next => {
+    :hand_out => {
       edit current = session else fail Refusal.no_hello
       if current.bench is not :idle { fail Refusal.busy }
       current.bench = :working(floor.wait_for_instrument(edit connection, current.badge, lab_zone))
       replies.bench(current.bench, calendar.today(lab_zone))
     }
-    :more(standard) => {
+    :hand_out_more(standard) => {
       edit current = session else fail Refusal.no_hello
       is_anyone_waiting = Floor.count_waiting() > 0
       today = calendar.today(lab_zone)

@@ -43,7 +43,7 @@ fn request_for(step: Step) -> (Person?, Text) {
     :redo(reference, since, deadline) =>
       (none, "REDO {reference.name} {date(since)} {date(deadline)}")
     :hand_out(person) => (person, "NEXT")
-    :more(person, reference) => (person, "MORE {reference.name}")
+    :hand_out_more(person, reference) => (person, "MORE {reference.name}")
     :finish(person, item) => (person, "DONE {item.name}")
     :put_back(person, item) => (person, "PUTBACK {item.name}")
     :return_standard(person, reference) => (person, "RETURN {reference.name}")
@@ -157,7 +157,7 @@ fn Day.choose(self, edit rng: random.Rng) -> Step {
     8 => :suspend(reference)
     9 => :redo(reference, rng.below(5) - 2, rng.below(5) - 2)
     10..=12 => :certify(reference, rng.below(4) - 1)
-    13 => :more(person, reference)
+    13 => :hand_out_more(person, reference)
     else => {
       if @lab.entries.first_where(entry => entry.holder == person) is some(held) {
         return if rng.below(3) == 0 {
@@ -168,7 +168,11 @@ fn Day.choose(self, edit rng: random.Rng) -> Step {
       }
 
       loan = @lab.out.first_where(pair => pair.1 == person) else return :hand_out(person)
-      if rng.below(2) == 0 { :more(person, loan.0) } else { :return_standard(person, loan.0) }
+      if rng.below(2) == 0 {
+        :hand_out_more(person, loan.0)
+      } else {
+        :return_standard(person, loan.0)
+      }
     }
   }
 }

@@ -11,7 +11,7 @@ fn page_of<Row: Copy + Owned>(rows: [Row], skip: Size) -> Page<Row> {
 }
 
 // The instruments that are waiting for a technician, most urgent first.
-pub fn Lab.queue(self, skip: Size) -> Page<Instrument> {
+pub fn Lab.list_queue(self, skip: Size) -> Page<Instrument> {
   claim every i in 1..result.rows.size { not result.rows[i].is_ahead_of(result.rows[i - 1]) }
   claim every row in result.rows {
     @instruments.get(row.name) == row and not @is_on_a_bench(row.name)
@@ -39,7 +39,7 @@ pub fn Lab.queue(self, skip: Size) -> Page<Instrument> {
 pub data Whereabouts { standard: StandardName, loan: Loan? }
 
 // Where each standard is, in the order that they were added.
-pub fn Lab.whereabouts(self, skip: Size) -> Page<Whereabouts> {
+pub fn Lab.list_standards(self, skip: Size) -> Page<Whereabouts> {
   page_of(@standards.map(standard => Whereabouts { standard, loan: @loans.get(standard) }), skip)
 }
 
@@ -47,7 +47,7 @@ pub data Certificate { standard: StandardName, fitness: Fitness, last_day: time.
 
 // The earliest date comes first, and those with none come last. The sort is stable, so ties stay in
 // the order that they were added.
-pub fn Lab.certificates(self, skip: Size, today: time.Date) -> Page<Certificate> {
+pub fn Lab.list_certificates(self, skip: Size, today: time.Date) -> Page<Certificate> {
   var rows = @standards.map(standard => Certificate {
     standard,
     fitness: @fitness(standard, :on(today)),

@@ -85,7 +85,7 @@ spec fn Lab.has_added_oldest_first(self, before: Lab) -> Bool {
 }
 
 // **Any work on that standard has to start over, and every bench is otherwise as it was `before`.**
-pub spec fn Lab.has_stopped_work(self, before: Lab, standard: StandardName) -> Bool {
+pub spec fn Lab.has_marked_start_over(self, before: Lab, standard: StandardName) -> Bool {
   every other: StandardName {
     if other == standard and before.loans.get(other) is some(was) and was.instrument is not none {
       @loans.get(other) == Loan { ..was, must_start_over: true }
@@ -111,7 +111,7 @@ pub fn Lab.redo(
   }
 
   claim if succeeds and today is not :old_log {
-    @has_stopped_work(old self, standard)
+    @has_marked_start_over(old self, standard)
   } else {
     identical(@loans, old @loans)
   }
@@ -140,7 +140,7 @@ fn Lab.check_redo(self, standard: StandardName, since: time.Date, today: Today) 
   if @history.has_dropped(standard, since) { fail Refusal.too_old }
 
   additions = @history.jobs.count(
-    (name, job) => @needs_redoing(job, standard, since) and not @instruments.has(name)
+    (name, job) => @should_call_back(job, standard, since) and not @instruments.has(name)
   )
   if additions > max_instruments - @instruments.size { fail Refusal.full }
 }
@@ -150,7 +150,8 @@ fn Lab.mark_start_over(edit self, standard: StandardName) {
   loan.must_start_over = loan.instrument is not none
 }
 
-// Makes each instrument that needs redoing due by the deadline, and returns how many there are.
+// Makes each instrument that should be called back due by the deadline, and returns how many there
+// are.
 fn Lab.call_back(edit self, standard: StandardName, since: time.Date, deadline: time.Date) -> Size {
   proved require @standards.has(standard)
   claim @has_called_back(old self, standard, since, deadline)
@@ -161,7 +162,7 @@ fn Lab.call_back(edit self, standard: StandardName, since: time.Date, deadline: 
   claim identical(@loans, old @loans)
 
   size_before = @instruments.size
-  jobs = @history.jobs_where(job => @needs_redoing(job, standard, since))
+  jobs = @history.jobs_where(job => @should_call_back(job, standard, since))
   for at, job in jobs {
     invariant every done in jobs[..at] {
       @instruments.get(done.instrument) is some(due) and due.deadline <= deadline
@@ -194,7 +195,7 @@ fn Lab.call_back(edit self, standard: StandardName, since: time.Date, deadline: 
   jobs.size
 }
 
-fn Lab.needs_redoing(self, job: Job, standard: StandardName, since: time.Date) -> Bool {
+fn Lab.should_call_back(self, job: Job, standard: StandardName, since: time.Date) -> Bool {
   if job.standard != standard or job.date < since { return false }
   is_withdrawn = @history.withdrawn.has(job.instrument) and not @instruments.has(job.instrument)
   not is_withdrawn
