@@ -10,10 +10,11 @@ import server/listener
 import server/state_machine
 import ./floor { Floor }
 import ./records { Records }
+import ./requests
 import ./talk
 
 // The records and the line only change through the functions whose claims say how.
-claim never uses records.execute except [talk.respond]
+claim never uses records.execute except [requests.respond]
 claim never uses state_machine.execute except [records.execute]
 claim never uses state_machine.call_all except [records.execute, state_machine.look_up]
 claim never uses Floor.join except [floor.wait_for_instrument]
