@@ -7,10 +7,12 @@ import server/listener
 import ./protocol { Request }
 import ./records
 import ./refusal { Refusal }
-import ./replies
 import ./requests { Session, respond }
 
 const max_line_size = 1_024
+
+// The last thing that's sent after any line that isn't a whole request.
+const bad_command_line = "ERR bad_command\n"
 
 pub const options: listener.Options = listener.Options {
   idle_timeout: 10m,
@@ -43,23 +45,13 @@ pub fn handle_connection(edit connection: listener.Connection, lab_zone: zone.Zo
 
   var session: Session? = none
   loop {
-    connection.mark_idle()  // A shutdown doesn't wait for a connection that is between requests.
-    line = connection.read_line(max_line_size) catch reason {
-      // A line with no newline may have been cut short, so it's never carried out.
-      if reason is :closed | :idle and has_words(connection.buffered()) {
-        return connection.send("ERR bad_command\n")
-      }
-
-      if reason is not :too_long { fail reason }
-      skip_long_blank_line(edit connection)
-      continue
-    }
-
-    if not has_words(line) { continue }
-    reply = respond(edit connection, edit session, protocol.parse(line), lab_zone) catch e {
+    reply = {
+      request = protocol.parse(read_whole_line(edit connection))
+      respond(edit connection, edit session, request, lab_zone)
+    } catch e {
       match e {
         // The client may be speaking another protocol, so its later lines mustn't be run.
-        Refusal(:bad_command) => return connection.send("ERR bad_command\n")
+        Refusal(:bad_command) => return connection.send(bad_command_line)
         Refusal(reason) => "ERR {reason.name}"
         listener.EndReason(reason) => fail reason
         error.Error(failure) => {
@@ -76,6 +68,24 @@ pub fn handle_connection(edit connection: listener.Connection, lab_zone: zone.Zo
   }
 }
 
+// ## Reading
+
+// Returns the next line that has any words.
+fn read_whole_line(edit connection: listener.Connection) -> List<u8> {
+  loop {
+    connection.mark_idle()  // A shutdown doesn't wait for a connection that is between requests.
+    line = connection.read_line(max_line_size) catch reason {
+      // A line with no newline may have been cut short, so it's never carried out.
+      if reason is :closed | :idle and has_words(connection.buffered()) { fail Refusal.bad_command }
+      if reason is not :too_long { fail reason }
+      skip_long_blank_line(edit connection)
+      continue
+    }
+
+    if has_words(line) { return line }
+  }
+}
+
 fn has_words(line: [u8]) -> Bool { not line.trim().is_empty() }
 
 // A line with no words is ignored however long it is. Any other long line ends the connection.
@@ -87,12 +97,14 @@ fn skip_long_blank_line(edit connection: listener.Connection) {
   }
 }
 
+// ## Ending
+
 // The listener calls this whenever a connection ends, unless handle_connection returned normally.
 pub fn send_goodbye(socket: net.Conn, reason: listener.EndReason) {
   match reason {
     :full => _ = Net.write(socket, "ERR try_later\n")
     :draining => _ = Net.write(socket, "ERR stopping\n")
-    :too_long => _ = Net.write(socket, "ERR bad_command\n")
+    :too_long => _ = Net.write(socket, bad_command_line)
     :idle | :stopped(_) | :closed | :aborted => {}
   }
 }
