@@ -1,5 +1,5 @@
 import random
-import ./model { Item, Model, Offset, Person, Reference, Step }
+import ./testing/model { Item, Model, Offset, Person, Reference, Step }
 
 fn date(text: Str) -> time.Date { time.Date.parse(text) else panic("not a date") }
 

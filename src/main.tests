@@ -1,33 +1,14 @@
 // These tests run the real main on a simulated network, disk and clock.
 import tasks
-import time
 import server/scenarios {
-  checkpoint, close, kill, move_clock, power_loss, send_sigterm, set_disk_fault, start, wait,
-  write_bytes,
+  checkpoint, close, kill, power_loss, send_sigterm, set_disk_fault, start, wait, write_bytes,
+}
+import ./testing/scene {
+  do_jobs, pass_midnight, post, receive, send, set_clock, sign_in, stock, with_ann_holding,
+  with_batch, with_bob_waiting, with_lab, with_server,
 }
 
 with scenarios
-
-// Runs `scenario` against a server whose clock starts at noon on 2027-01-07, in UTC.
-fn with_server(scenario: fn()) {
-  scenarios.run(main, settings: ["--listen", "127.0.0.1:8090", "TZ=UTC"], () => {
-    set_clock("2027-01-07T12:00:00Z")
-    scenario()
-  })
-}
-
-fn set_clock(moment: Str) {
-  move_clock((time.parse(moment) else panic("not a time")) - Clock.now())
-}
-
-// Sends a request on the named connection, which stays open, and returns what arrives in a second.
-fn send(connection: Str, request: Str) -> Text {
-  write_bytes(connection, "{request}\n", 1s).bytes().utf8_lossy().trim_end()
-}
-
-fn receive(connection: Str) -> Text {
-  write_bytes(connection, "", 1s).bytes().utf8_lossy().trim_end()
-}
 
 // ## The front desk
 
@@ -123,11 +104,6 @@ test "a change that doesn't fit on the disk is refused, and can be sent again" {
   })
 }
 
-// Has the front desk send requests that all have to succeed.
-fn stock(requests: [Str]) {
-  for request in requests { expect send("desk", request) == "OK" }
-}
-
 test "the queue is in order of deadline, and an overdue instrument has a negative count" {
   with_server(() => {
     stock([
@@ -177,11 +153,6 @@ test "an instrument needs a new name, a known standard and a real date" {
 }
 
 // ## Waiting for an instrument
-
-// Signs each technician in, on a connection with their name.
-fn sign_in(technicians: [Str]) {
-  for name in technicians { expect send(name, "HELLO {name}") == "OK idle" }
-}
 
 test "technicians are served in the order that they began waiting, and not that they connected" {
   with_server(() => {
@@ -309,11 +280,6 @@ test "when technicians ask at once, one standard goes to just one of them" {
     replies = simulate(only: [], () => tasks.map(names, name => send(name, "NEXT")))
     expect replies.sorted() == ["", "", "OK working meter volt 2027-01-07 0"]
   })
-}
-
-// Sends a request, and moves on without waiting for its reply.
-fn post(connection: Str, request: Str) {
-  expect write_bytes(connection, "{request}\n", 100ms).bytes().is_empty()
 }
 
 // Ann's instrument takes a while to save. Meanwhile it looks as if there's work for Bob, and then
@@ -450,17 +416,6 @@ test "anything else among the blanks still closes the connection" (before: Blank
 }
 
 // ## Finishing and returning
-
-// Gives Ann the meter, and has Bob wait for the probe, which needs the same standard.
-fn with_bob_waiting(scenario: fn()) {
-  with_server(() => {
-    stock(["STANDARD volt", "INSTRUMENT meter volt 2027-01-07", "INSTRUMENT probe volt 2027-01-08"])
-    sign_in(["ann", "bob"])
-    expect send("ann", "NEXT") == "OK working meter volt 2027-01-07 0"
-    expect send("bob", "NEXT") == ""
-    scenario()
-  })
-}
 
 test "a standard is reserved until it's returned, and not just until the work is done" {
   with_bob_waiting(() => {
@@ -641,22 +596,6 @@ test "on a slow disk, the earlier of a withdrawal and a hand-out succeeds" {
 
 // ## Fit and unfit standards
 
-// A lab with two standards, where Ann, Bob and Cy have signed in.
-fn with_lab(scenario: fn()) {
-  with_server(() => {
-    stock(["STANDARD volt", "STANDARD ohm"])
-    sign_in(["ann", "bob", "cy"])
-    scenario()
-  })
-}
-
-// Moves on to 2027-01-08. The desk hangs up first, since its connection would time out.
-fn pass_midnight() {
-  close("desk")
-  set_clock("2027-01-07T23:59:58Z")
-  wait(2s)
-}
-
 test "a lapsed standard's work is passed over, and goes to the first in line once it's certified" {
   with_lab(() => {
     stock(["INSTRUMENT meter volt 2027-01-02", "INSTRUMENT box ohm 2027-01-20"])
@@ -812,20 +751,11 @@ test "a technician who misses out to a suspension keeps their place" {
 
 // ## Finding and redoing work
 
-// The desk adds each instrument, and the technician does it and returns the standard.
-fn finish(technician: Str, standard: Str, instruments: [Str]) {
-  for name in instruments {
-    stock(["INSTRUMENT {name} {standard} 2027-01-01"])
-    expect send(technician, "NEXT").starts_with("OK working {name} ")
-    expect send(technician, "DONE {name}\nRETURN {standard}") == "OK holding {standard}\nOK idle"
-  }
-}
-
 test "a job is remembered until the instrument's next one, through adding and withdrawing it" {
   with_lab(() => {
-    finish("ann", "volt", ["a", "b", "c"])
-    finish("bob", "volt", ["a"])
-    finish("bob", "ohm", ["c"])
+    do_jobs("ann", "volt", ["a", "b", "c"])
+    do_jobs("bob", "volt", ["a"])
+    do_jobs("bob", "ohm", ["c"])
     stock(["INSTRUMENT a ohm 2027-02-01", "INSTRUMENT b ohm 2027-02-01", "WITHDRAW b"])
     expect send("desk", "TRACE volt") == "OK 2 of 2\na bob 2027-01-07\nb ann 2027-01-07"
     expect send("desk", "TRACE volt 1") == "OK 1 of 2\nb ann 2027-01-07"
@@ -836,11 +766,11 @@ test "a job is remembered until the instrument's next one, through adding and wi
 
 test "REDO calls back the work since a date, oldest first, and holds it until CERTIFY" {
   with_lab(() => {
-    finish("ann", "volt", ["a"])
+    do_jobs("ann", "volt", ["a"])
     pass_midnight()
-    finish("bob", "volt", ["c"])
-    finish("ann", "volt", ["b"])
-    finish("ann", "ohm", ["d"])
+    do_jobs("bob", "volt", ["c"])
+    do_jobs("ann", "volt", ["b"])
+    do_jobs("ann", "ohm", ["d"])
     expect send("desk", "TRACE volt") == """
       OK 3 of 3
       b ann 2027-01-08
@@ -862,7 +792,7 @@ test "REDO calls back the work since a date, oldest first, and holds it until CE
 
 test "REDO only brings deadlines forward, skips what was withdrawn, and can be repeated" {
   with_lab(() => {
-    finish("ann", "volt", ["d", "c", "b", "a"])
+    do_jobs("ann", "volt", ["d", "c", "b", "a"])
     stock(["INSTRUMENT a volt 2028-01-07", "INSTRUMENT b volt 2027-01-09"])
     stock(["INSTRUMENT c volt 2028-01-07", "WITHDRAW c"])
     for _ in 0..2 {
@@ -881,8 +811,8 @@ test "REDO only brings deadlines forward, skips what was withdrawn, and can be r
 
 test "REDO goes by an instrument's latest job, and leaves one on its bench with its new standard" {
   with_lab(() => {
-    finish("ann", "volt", ["a", "b"])
-    finish("ann", "ohm", ["a"])
+    do_jobs("ann", "volt", ["a", "b"])
+    do_jobs("ann", "ohm", ["a"])
     stock(["INSTRUMENT b ohm 2027-06-01"])
     expect send("ann", "NEXT") == "OK working b ohm 2027-06-01 145"
     expect send("desk", "REDO volt 2027-01-01 2027-01-15") == "OK 1"
@@ -949,7 +879,7 @@ test "when a REDO and a DONE come at once, the work is called back or refused, a
 
 test "what was withdrawn stays withdrawn through a restart and a REDO, until it's added again" {
   with_lab(() => {
-    finish("ann", "volt", ["a"])
+    do_jobs("ann", "volt", ["a"])
     expect send("desk", "REDO volt 2027-01-07 2027-01-15\nWITHDRAW a") == "OK 1\nOK"
     if each(true, false) { send_sigterm() } else { power_loss() }
     start([])
@@ -963,7 +893,7 @@ test "what was withdrawn stays withdrawn through a restart and a REDO, until it'
 
 test "a REDO from a day that hasn't come is refused, but one with a past deadline isn't" {
   with_lab(() => {
-    finish("ann", "volt", ["a"])
+    do_jobs("ann", "volt", ["a"])
     for (request, reply) in [
       ("REDO volt 2027-01-15 2027-01-01", "ERR in_future"),
       ("REDO amp 2027-01-08 2027-01-15", "ERR in_future"),
@@ -1055,7 +985,7 @@ test "work that has started over once has to again, after a second REDO" {
 
 test "a SUSPEND, a refused REDO or a REDO of another standard makes nobody start over" {
   with_lab(() => {
-    finish("ann", "volt", ["c"])
+    do_jobs("ann", "volt", ["c"])
     stock(["INSTRUMENT c ohm 2027-06-01", "INSTRUMENT b volt 2027-07-01"])
     expect send("bob", "NEXT") == "OK working c ohm 2027-06-01 145"
     expect send("ann", "NEXT") == "OK working b volt 2027-07-01 175"
@@ -1082,15 +1012,6 @@ test "work that's handed out after a REDO counts, even if the standard was out a
 }
 
 // ## Keeping a standard for the next instrument
-
-// The desk adds the instruments, and Ann is given the one called a.
-fn with_batch(instruments: [Str], scenario: fn()) {
-  with_lab(() => {
-    for instrument in instruments { stock(["INSTRUMENT {instrument}"]) }
-    expect send("ann", "NEXT").starts_with("OK working a volt ")
-    scenario()
-  })
-}
 
 test "MORE puts the standard's most urgent instrument on the bench" {
   with_batch(["a volt 2027-01-05", "b volt 2027-01-12", "c volt 2027-01-09"], () => {
@@ -1206,14 +1127,6 @@ test "MORE gives nothing while the standard is suspended or lapsed" {
     expect send("ann", "MORE volt") == "OK holding volt"
     stock(["CERTIFY volt 2027-01-08"])
     expect send("ann", "MORE volt") == "OK working b volt 2027-01-09 1"
-  })
-}
-
-// Ann holds volt, and b is the only instrument left.
-fn with_ann_holding(scenario: fn()) {
-  with_batch(["a volt 2027-01-08", "b volt 2027-01-09"], () => {
-    expect send("ann", "DONE a") == "OK holding volt"
-    scenario()
   })
 }
 
@@ -1352,7 +1265,7 @@ test "whatever fails, nobody is given work on a standard that was confirmed as u
 
 test "whatever fails, a REDO happens whole or not at all, and is kept once it's confirmed" {
   with_lab(() => {
-    finish("ann", "volt", ["a", "b", "c"])
+    do_jobs("ann", "volt", ["a", "b", "c"])
     stock(["INSTRUMENT b ohm 2027-02-01", "INSTRUMENT other volt 2027-02-01"])
     reply = simulate(() => send("desk", "REDO volt 2027-01-07 2027-01-15"))
     settle(["desk"])

@@ -4,7 +4,7 @@ import random
 import time
 import server/scenarios { close, kill, move_clock, power_loss, send_sigterm, start, write_bytes }
 import ./main
-import ./model { Entry, Item, Model, Offset, Person, Reference, Step }
+import ./testing/model { Entry, Item, Model, Offset, Person, Reference, Step }
 
 with scenarios
 

@@ -1,5 +1,5 @@
 // A plain model of the lab, written from SPEC.md, README.md and NOTES.md.
-import ./refusal { Refusal }
+import /src/refusal { Refusal }
 
 // With so few names and days, random steps often collide and tie.
 pub type Person = ann | bob | cy
