@@ -1,52 +1,19 @@
 // Scripted technicians who hang up, played against the real main on a simulated network.
 import fake_net
-import system { FakeDisk, FakeEnv }
-import test_peers { Action, Client, PeerEvent, Step, with_peers }
+import test_peers { Action, Client, Step }
 import ./main
+import ./testing/peers { dial, play }
 
-const port = 8090
+with main
+
 const end_ms = 60_000
 
-with fake_net, Fs, Disk, FileInfo, FileControl = FakeDisk.new()
-
-with Env = FakeEnv {
-  arguments: ["--listen", "127.0.0.1:8090"],
-  vars: Map.of_pairs([("TZ", "UTC")]),
-  trusts_arguments: true,
-}
-
-fn dial(after_ms: Int) -> Step { Step { after_ms, action: :dial(port) } }
 fn say(after_ms: Int, lines: Str) -> Step { test_peers.send(after_ms, "{lines}\n") }
-
-// Runs the server beside `clients`, and passes each line that one receives to `react`.
-fn play(clients: [Client], react: fn(PeerEvent, Str) -> List<Step>) -> List<fake_net.Traffic> {
-  outcome = with_peers(
-    Duration.from_ms(end_ms),
-    [],
-    clients,
-    (event, received) => {
-      var steps = List<Step>()
-      while test_peers.read_line(edit received) is some(reply) {
-        steps.append(react(event, reply.utf8_lossy()))
-      }
-
-      steps
-    },
-    () => main.main(),
-  )
-
-  // Every step has to be taken, except that a client's own reset can cut off a slowly sent NEXT.
-  for step in outcome.unfinished_steps {
-    expect step.action is :send(rest) and "NEXT\n".bytes.ends_with(rest)
-  }
-
-  outcome.traffic
-}
 
 // Returns what each technician was told about their bench, as in "ann working meter".
 fn transcript(clients: [Client]) -> List<Text> {
   var told = List<Text>()
-  _ = play(clients, (event, reply) => {
+  _ = play(end_ms, clients, (event, reply) => {
     if reply != "OK" and reply != "OK idle" {
       told.push("{event.peer} {reply.trim_prefix("OK ").words().list().first_items(2).join(" ")}")
     }
@@ -217,14 +184,14 @@ test "over a shift, nothing is on two benches, nobody is passed, and all the wor
 
   clients.push(Client { name: "desk", steps: desk })
 
-  traffic = play(clients, (event, reply) => {
+  played = play(end_ms, clients, (event, reply) => {
     if event.peer == "desk" and reply == "OK" { return [] }
     shift.react(event.peer, event.at_ms, reply)
   })
 
   expect shift.finished.sorted() == List.filled_by(jobs.size, i => "i{i}")
 
-  waits = waits_in(traffic)
+  waits = waits_in(played.traffic)
   expect waits.any(wait => wait.was_served)
   for served in waits.filter(wait => wait.was_served) {
     for earlier in waits.filter(wait => wait.from_ms + transit_ms < served.from_ms) {

@@ -1,4 +1,4 @@
-fn day(number: Int) -> time.Date { time.Date.of(2027, 1, number) else panic("not a date") }
+import ./testing/dates { day }
 
 fn History.names_on(self, standard: StandardName) -> List<Text> {
   @jobs_where(job => job.standard == standard).map(job => Text(job.instrument))

@@ -1,7 +1,6 @@
 import random
+import ./testing/dates { date, day }
 import ./testing/model { Item, Model, Offset, Person, Reference, Step }
-
-fn date(text: Str) -> time.Date { time.Date.parse(text) else panic("not a date") }
 
 test "instruments rank by deadline, and then by which was added first" {
   var lab = Lab.new()
@@ -160,10 +159,6 @@ test "the newest 200,000 jobs are remembered, and a REDO that needs an older one
 }
 
 // ## Against the model
-
-fn day(offset: Int) -> time.Date {
-  date("2027-01-01").plus_days(offset) else panic("the offset is small")
-}
 
 fn Lab.run(edit self, step: Step, today: time.Date, is_anyone_waiting: Bool) {
   match step {

@@ -1,20 +1,13 @@
 // Clients whose input stops partway through a line, played against the real main.
-import fake_net
-import system { FakeDisk, FakeEnv }
-import test_peers { Client, Step, send, with_peers }
+import test_peers { Client, Step, send }
 import ./main
+import ./testing/peers { dial, play }
 
-with fake_net, Fs, Disk, FileInfo, FileControl = FakeDisk.new()
-
-with Env = FakeEnv {
-  arguments: ["--listen", "127.0.0.1:8090"],
-  vars: Map.of_pairs([("TZ", "UTC")]),
-  trusts_arguments: true,
-}
+with main
 
 // Sends `text`, and stays connected.
 fn caller(name: Str, at_ms: Int, text: Str) -> Client {
-  Client { name, steps: [Step { after_ms: at_ms, action: :dial(8090) }, send(0, text)] }
+  Client { name, steps: [dial(at_ms), send(0, text)] }
 }
 
 // Sends `text`, and closes its sending side.
@@ -24,28 +17,19 @@ fn piper(name: Str, at_ms: Int, text: Str) -> Client {
 
 // Returns the lines that each client got in 80 seconds, and then "(closed)" if the server closed
 // its connection.
-fn play(clients: [Client]) -> Map<Text, List<Text>> {
+fn heard_by(clients: [Client]) -> Map<Text, List<Text>> {
   var heard = Map.of(clients, client => (client.name, List<Text>()))
-  _ = with_peers(
-    80s,
-    [],
-    clients,
-    (event, received) => {
-      while test_peers.read_line(edit received) is some(reply) {
-        heard[event.peer].push(reply.utf8_lossy())
-      }
+  played = play(80_000, clients, (event, reply) => {
+    heard[event.peer].push(reply)
+    []
+  })
 
-      if event.kind is :ended and event.at_ms < 80_000 { heard[event.peer].push("(closed)") }
-      []
-    },
-    () => main.main(),
-  )
-
+  for name in played.closed { heard[name].push("(closed)") }
   heard
 }
 
 test "a last line with no newline is refused if it has any words, and isn't carried out" {
-  heard = play([
+  heard = heard_by([
     piper("desk", 100, "STANDARD volt\n"),
     piper("file", 1_000, "INSTRUMENT a volt 2027-01-10\nINSTRUMENT b volt 2027-01-11"),
     caller("silent", 2_000, "WITHDRAW a"),
@@ -81,7 +65,7 @@ test "wherever input stops, each line with words gets one reply, and only whole 
   line = line_of(last, whole.size)
   rest = line.first_bytes(line.size - 1 - missing % line.size)
   text = "HELLO ann\n{List.filled_by(whole.size, i => line_of(whole[i], i)).join("")}{rest}"
-  heard = play([
+  heard = heard_by([
     if closes { piper("ann", 100, text) } else { caller("ann", 100, text) },
     piper("later", 70_000, "STANDARDS 9\n"),
   ])
@@ -96,11 +80,11 @@ test "wherever input stops, each line with words gets one reply, and only whole 
 }
 
 test "closing the sending side ends a wait with no reply, even behind half a line" {
-  heard = play([piper("ann", 100, "HELLO ann\nNEXT\nDONE me")])
+  heard = heard_by([piper("ann", 100, "HELLO ann\nNEXT\nDONE me")])
   expect heard["ann"] == ["OK idle", "(closed)"]
 }
 
 test "a browser's request gets no reply" {
-  heard = play([caller("browser", 100, "POST / HTTP/1.1\r\n\r\nSTANDARD volt")])
+  heard = heard_by([caller("browser", 100, "POST / HTTP/1.1\r\n\r\nSTANDARD volt")])
   expect heard["browser"] == ["(closed)"]
 }

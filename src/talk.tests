@@ -1,28 +1,26 @@
-// Plays generated days against the real main, and compares every reply with the model's. It covers
-// the joins between the proved parts: parsing, the state machine, waking the line, and restarts.
+// Plays generated shifts against the real main, and compares every reply with the model's. It
+// covers the joins between the proved parts: parsing, the state machine, waking the line, and
+// restarts.
 import random
-import time
-import server/scenarios { close, kill, move_clock, power_loss, send_sigterm, start, write_bytes }
-import ./main
+import server/scenarios { close, kill, power_loss, send_sigterm, start, write_bytes }
+import ./testing/dates { day }
 import ./testing/model { Entry, Item, Model, Offset, Person, Reference, Step }
+import ./testing/scene { set_clock, with_server }
 
 with scenarios
 
 // `line` has those who are waiting, longest first.
-data Day { lab: Model = Model {}, line: List<Person> = [] }
+data Shift { lab: Model = Model {}, line: List<Person> = [] }
 
 fn exchange(connection: Str, sent: Str) -> Text {
   write_bytes(connection, sent, 200ms).bytes().utf8_lossy().trim_end()
 }
 
-// The first day is 2027-01-07.
-fn date(offset: Int) -> Text { "2027-01-0{7 + offset}" }
-
-fn Day.describe(self, entry: Entry) -> Text {
-  "{entry.item.name} {entry.needs.name} {date(entry.deadline)} {entry.deadline - @lab.today}"
+fn Shift.describe(self, entry: Entry) -> Text {
+  "{entry.item.name} {entry.needs.name} {day(entry.deadline)} {entry.deadline - @lab.today}"
 }
 
-fn Day.bench(self, person: Person) -> Text {
+fn Shift.bench(self, person: Person) -> Text {
   if @lab.entries.first_where(entry => entry.holder == person) is some(entry) {
     return "OK working {@describe(entry)}"
   }
@@ -36,12 +34,12 @@ fn request_for(step: Step) -> (Person?, Text) {
   match step {
     :add_standard(reference) => (none, "STANDARD {reference.name}")
     :add_instrument(item, needs, deadline) =>
-      (none, "INSTRUMENT {item.name} {needs.name} {date(deadline)}")
+      (none, "INSTRUMENT {item.name} {needs.name} {day(deadline)}")
     :withdraw(item) => (none, "WITHDRAW {item.name}")
-    :certify(reference, last_day) => (none, "CERTIFY {reference.name} {date(last_day)}")
+    :certify(reference, last_day) => (none, "CERTIFY {reference.name} {day(last_day)}")
     :suspend(reference) => (none, "SUSPEND {reference.name}")
     :redo(reference, since, deadline) =>
-      (none, "REDO {reference.name} {date(since)} {date(deadline)}")
+      (none, "REDO {reference.name} {day(since)} {day(deadline)}")
     :hand_out(person) => (person, "NEXT")
     :hand_out_more(person, reference) => (person, "MORE {reference.name}")
     :finish(person, item) => (person, "DONE {item.name}")
@@ -51,7 +49,7 @@ fn request_for(step: Step) -> (Person?, Text) {
 }
 
 // Returns the reply that's due at once.
-fn Day.run(edit self, step: Step, sender: Person?) -> Text {
+fn Shift.run(edit self, step: Step, sender: Person?) -> Text {
   if step is :hand_out(person) and @bench(person) == "OK idle" {
     @line.push(person)
     return ""
@@ -64,7 +62,7 @@ fn Day.run(edit self, step: Step, sender: Person?) -> Text {
 }
 
 // Adds the replies that are due to those who are waiting.
-fn Day.serve_line(edit self, edit due: Map<Text, Text>) {
+fn Shift.serve_line(edit self, edit due: Map<Text, Text>) {
   while @line.first() is some(first) and @lab.next() is not none {
     @lab.run(:hand_out(first))
     due[first.name] = @bench(first)
@@ -72,22 +70,18 @@ fn Day.serve_line(edit self, edit due: Map<Text, Text>) {
   }
 }
 
-fn set_clock(today: Offset) {
-  move_clock((time.parse("{date(today)}T12:00:00Z") else panic("not a time")) - Clock.now())
-}
-
-fn Day.change_date(edit self, today: Offset) {
+fn Shift.change_date(edit self, today: Offset) {
   @lab.today = today
   var due = Map<Text, Text>()
   @serve_line(edit due)
-  set_clock(today)
+  set_clock("{day(today)}T12:00:00Z")
   scenarios.wait(1s)
   for person in Person.all {
     expect exchange(person.name, "") == (due.get(person.name) else "")
   }
 }
 
-fn Day.play(edit self, step: Step) {
+fn Shift.play(edit self, step: Step) {
   (sender, request) = request_for(step)
   if sender is some(person) and @line.has(person) { return }  // They're waiting for a reply.
 
@@ -100,22 +94,22 @@ fn Day.play(edit self, step: Step) {
   }
 }
 
-fn Day.sign_in(self, person: Person) {
+fn Shift.sign_in(self, person: Person) {
   expect exchange(person.name, "HELLO {person.name}\n") == @bench(person)
 }
 
-fn Day.reconnect(edit self, person: Person) {
+fn Shift.reconnect(edit self, person: Person) {
   close(person.name)
   @line.retain(other => other != person)
   scenarios.wait(100ms)
   @sign_in(person)
 }
 
-fn Day.certificates(self) -> List<Text> {
+fn Shift.certificates(self) -> List<Text> {
   var rows = List<Text>()
-  for day in -2..=2 {
-    for held in @lab.certificates.filter(held => held.last_day == day) {
-      rows.push("{held.reference.name} {@lab.state(held)} {date(day)} {day - @lab.today}")
+  for offset in -2..=2 {
+    for held in @lab.certificates.filter(held => held.last_day == offset) {
+      rows.push("{held.reference.name} {@lab.state(held)} {day(offset)} {offset - @lab.today}")
     }
   }
 
@@ -128,10 +122,10 @@ fn check_listing(request: Str, rows: List<Text>) {
     == ["OK {rows.size} of {rows.size}"] + rows
 }
 
-fn Day.check_listings(self) {
+fn Shift.check_listings(self) {
   check_listing("QUEUE", @lab.queue().map(entry => @describe(entry)))
   check_listing("CERTIFICATES", @certificates())
-  jobs = @lab.trace(:volt).map(job => "{job.item.name} {job.person.name} {date(job.day)}")
+  jobs = @lab.trace(:volt).map(job => "{job.item.name} {job.person.name} {day(job.day)}")
   check_listing("TRACE volt", jobs)
   expect exchange("desk", "WAITING\n") == "OK {@line.size}"
 }
@@ -143,7 +137,7 @@ fn check_names_are_in_use() {
 }
 
 // Half of the steps are the one that the technician should take next, so that work gets done.
-fn Day.choose(self, edit rng: random.Rng) -> Step {
+fn Shift.choose(self, edit rng: random.Rng) -> Step {
   person = Person.all[rng.below(3)]
   reference = Reference.all[rng.below(3)]
   item = Item.all[rng.below(5)]
@@ -181,12 +175,12 @@ test "the server agrees with the model and a plain line, through hang-ups and re
   seed: u32,
 ) {
   set_time_limit(120s)
-  scenarios.run(main.main, settings: ["--listen", "127.0.0.1:8090", "TZ=UTC"], () => {
-    set_clock(0)
-    var day = Day {}, rng = random.new(seed)
-    for person in Person.all { day.sign_in(person) }
+  with_server(() => {
+    set_clock("{day(0)}T12:00:00Z")
+    var shift = Shift {}, rng = random.new(seed)
+    for person in Person.all { shift.sign_in(person) }
     check_names_are_in_use()
-    for reference in [Reference.volt, :mass] { day.play(:add_standard(reference)) }
+    for reference in [Reference.volt, :mass] { shift.play(:add_standard(reference)) }
     for _ in 0..80 {
       match rng.below(40) {
         0 => {
@@ -198,14 +192,14 @@ test "the server agrees with the model and a plain line, through hang-ups and re
 
           start([])
           for name in ["desk", "impostor"] { close(name) }
-          for person in Person.all { day.reconnect(person) }
+          for person in Person.all { shift.reconnect(person) }
         }
-        1..=3 => day.reconnect(Person.all[rng.below(3)])
-        4..=5 => day.change_date(rng.below(5) - 2)
-        else => day.play(day.choose(edit rng))
+        1..=3 => shift.reconnect(Person.all[rng.below(3)])
+        4..=5 => shift.change_date(rng.below(5) - 2)
+        else => shift.play(shift.choose(edit rng))
       }
 
-      day.check_listings()
+      shift.check_listings()
       check_names_are_in_use()
     }
   })
