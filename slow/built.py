@@ -15,9 +15,12 @@ TROUBLE = ["couldn't save a last", "too large to be saved", "compaction failed",
 
 
 class Client:
-    def __init__(self, port):
-        self.socket = socket.create_connection(("127.0.0.1", port), timeout=60)
+    def __init__(self, port, timeout=60):
+        self.socket = socket.create_connection(("127.0.0.1", port), timeout=timeout)
         self.lines = self.socket.makefile("r")
+
+    def send(self, request):
+        self.socket.sendall(f"{request}\n".encode())
 
     def expect(self, reply):
         line = self.lines.readline()
@@ -25,7 +28,7 @@ class Client:
 
     def ask(self, request, reply, rows=()):
         began = time.monotonic()
-        self.socket.sendall(f"{request}\n".encode())
+        self.send(request)
         for line in [reply, *rows]:
             self.expect(line)
         print(f"{time.monotonic() - began:7.2f} s  {request.split()[0]}: {reply}")

@@ -10,60 +10,39 @@ settings for that. So this takes real time, about four minutes, and only runs on
 import ctypes
 import socket
 import struct
-import subprocess
-import sys
 import tempfile
 import time
 
+from built import Client, Server
+
 LIMIT = 210  # NOTES.md's "about three minutes", in seconds
 OUTAGE = 60  # A silent connection has to survive a break of this many seconds.
+REPLY_TIME = 10  # A reply that's due has to come within this many seconds.
 SO_ATTACH_FILTER = 26
 SO_DETACH_FILTER = 27
 
 
-class Client:
-    def __init__(self, port):
-        self.socket = socket.create_connection(("127.0.0.1", port), timeout=10)
-
-    def send(self, request):
-        self.socket.sendall(f"{request}\n".encode())
-
-    def receive(self):
-        with self.socket.makefile("rb", buffering=0) as lines:
-            return lines.readline().decode().strip()
-
-    def ask(self, request):
-        self.send(request)
-        return self.receive()
-
-    def unplug(self):
-        """Drops every packet that arrives for this socket, so that nothing is acknowledged."""
-        drop_all = ctypes.create_string_buffer(struct.pack("HBBI", 6, 0, 0, 0))
-        program = struct.pack("HP", 1, ctypes.addressof(drop_all))
-        self.socket.setsockopt(socket.SOL_SOCKET, SO_ATTACH_FILTER, program)
-
-    def plug_in(self):
-        self.socket.setsockopt(socket.SOL_SOCKET, SO_DETACH_FILTER, 0)
+def unplug(client):
+    """Drops every packet that arrives for this client, so that nothing is acknowledged."""
+    drop_all = ctypes.create_string_buffer(struct.pack("HBBI", 6, 0, 0, 0))
+    program = struct.pack("HP", 1, ctypes.addressof(drop_all))
+    client.socket.setsockopt(socket.SOL_SOCKET, SO_ATTACH_FILTER, program)
 
 
-failures = []
+def plug_in(client):
+    client.socket.setsockopt(socket.SOL_SOCKET, SO_DETACH_FILTER, 0)
 
 
-def check(what, reply, start):
-    if not reply.startswith(start):
-        failures.append(f"{what}: expected {start!r}, but got {reply!r}")
-
-
-def sign_in(port, name):
-    client = Client(port)
-    check(name, client.ask(f"HELLO {name}"), "OK idle")
+def sign_in(port, name, bench="OK idle"):
+    client = Client(port, REPLY_TIME)
+    client.ask(f"HELLO {name}", bench)
     return client
 
 
 def add_work(port, name):
-    desk = Client(port)
-    check("desk", desk.ask(f"STANDARD {name}-ref"), "OK")
-    check("desk", desk.ask(f"INSTRUMENT {name} {name}-ref 2027-01-07"), "OK")
+    desk = Client(port, REPLY_TIME)
+    desk.ask(f"STANDARD {name}-ref", "OK")
+    desk.ask(f"INSTRUMENT {name} {name}-ref 2027-01-07", "OK")
 
 
 def wait_in_line(port, name):
@@ -76,7 +55,7 @@ def wait_in_line(port, name):
 def start_work(port, name):
     add_work(port, f"{name}-job")
     client = sign_in(port, name)
-    check(name, client.ask("NEXT"), f"OK working {name}-job")
+    client.ask("NEXT", f"OK working {name}-job")
     return client
 
 
@@ -90,7 +69,7 @@ def play(port):
     dead["unserved"] = wait_in_line(port, "unserved")
 
     for client in [*dead.values(), shaky]:
-        client.unplug()
+        unplug(client)
 
     died = time.monotonic()
 
@@ -102,7 +81,7 @@ def play(port):
     add_work(port, "meter")
 
     wait_until(OUTAGE)
-    shaky.plug_in()
+    plug_in(shaky)
 
     # A reply starts the kernel's count again, so a late one is the worst case.
     wait_until(80)
@@ -118,26 +97,17 @@ def play(port):
         "served-late": "OK working probe",
         "unserved": "OK idle",
     }.items():
-        check(name, Client(port).ask(f"HELLO {name}"), bench)
+        sign_in(port, name, bench)
 
     # Those who are alive have kept their connections, and their place in line.
-    check("quiet", quiet.ask("DONE quiet-job"), "OK holding")
-    check("shaky", shaky.ask("DONE shaky-job"), "OK holding")
+    quiet.ask("DONE quiet-job", "OK holding")
+    shaky.ask("DONE shaky-job", "OK holding")
     add_work(port, "scale")
-    check("patient", patient.receive(), "OK working scale")
+    patient.expect("OK working scale")
 
 
-def main():
-    [program] = sys.argv[1:]
-    with tempfile.TemporaryDirectory() as folder:
-        command = [program, "--listen", "127.0.0.1:0", "--data", folder]
-        with subprocess.Popen(command, stdout=subprocess.PIPE, text=True) as server:
-            try:
-                play(int(server.stdout.readline().rsplit(":", 1)[1]))
-            finally:
-                server.terminate()
+with tempfile.TemporaryDirectory() as parent:
+    with Server(f"{parent}/data") as server:
+        play(server.port)
 
-    sys.exit("\n".join(failures) or 0)
-
-
-main()
+print("passed")
