@@ -46,6 +46,9 @@ pub Entry is Bytes {
 
 // The date for a command that needs one. `execute` always logs it, so only an old log can lack it.
 fn today_of(logged: time.Date?) -> Today {
+  claim (result is :old_log) == (logged is none)
+  claim if result is :on(date) { logged == date }
+
   if logged is some(date) { :on(date) } else { :old_log }
 }
 
