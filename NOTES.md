@@ -45,5 +45,5 @@ There are none.
 - Whoever reaches the port can act as the front desk, or as any technician who isn't connected.
 - Names are compared exactly, so `dmm-7` and `DMM-7` are two instruments.
 - A connection that hasn't said `HELLO` is closed after ten silent minutes. A technician's isn't, though one that has died is dropped within about three minutes, and their name is in use until then. A break in the network of over a minute or so can drop a live one too.
-- A request is at most 1,024 bytes, and a longer one closes the connection. A line of nothing but spaces, tabs, carriage returns and form feeds is ignored at any length.
+- A line of nothing but spaces, tabs, carriage returns and form feeds is ignored at any length.
 - Any connection is closed if it leaves a line unfinished for a minute, even a blank one, other than during a wait.

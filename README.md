@@ -1,26 +1,50 @@
 # Calibration Bench Dispatcher
-A TCP server that hands a calibration lab's instruments to its bench technicians. Technicians wait first come, first served. Each gets the instrument with the earliest recall deadline whose reference standard is free and fit, and that standard is theirs until they return it.
+This is a TCP server that shares out a calibration lab's work. The front desk adds the instruments that are due for checking. Each has a recall deadline, and needs one of the lab's reference standards, which can only be on one bench at a time.
 
-## Running it
+Technicians wait first come, first served. Each is given the instrument with the earliest deadline whose standard is free and fit to use, and that standard is theirs until they return it. The server keeps its records on disk, so a restart loses nothing that it has confirmed.
+
+## A first run
+Build the server and start it, from this folder. It keeps the lab's records in the `--data` folder, which it creates.
+
     stet release
     STET_MEMORY=2G out/main --listen 127.0.0.1:7000 --data data
 
-The lab's records are kept in the `--data` folder. Days are counted in the machine's time zone, or the one in `TZ`. There are no passwords and no encryption, so listen only where everyone is trusted. Stop it with SIGTERM before you upgrade, since a new build won't start on the log that a killed one left. If it was killed, start the old build and stop it properly, or start the new one once with `DATA_NEW_RULES=1`, which runs that log by the new build's rules. Records from before `CERTIFY` existed open with every standard fit and undated, and no jobs. A `REDO` from before `ERR start_over` existed makes nobody start over. An older build may not be able to read the records afterwards, so copy the folder first if you may want to go back.
+Once it prints `listening on 127.0.0.1:7000`, paste this into bash in a second terminal. It adds a standard and an instrument, as the front desk would. Then it signs in as Ann, asks for work, reports it done and returns the standard.
 
-### Memory
-**Give it 2 GB.** That's ample for 10,000 standards, 100,000 instruments and 200,000 remembered jobs at once, all with the longest names. Most of it is only needed while a snapshot of the records is saved, so don't go by what the server uses at other times. `STET_MEMORY` sets its limit, which is otherwise the container's or the machine's, and that much has to be really there.
+    exec 3<>/dev/tcp/127.0.0.1/7000
+    cat >&3 <<END
+    STANDARD volt-ref
+    INSTRUMENT dmm-7 volt-ref 2027-01-05
+    HELLO ann
+    NEXT
+    DONE dmm-7
+    RETURN volt-ref
+    END
+    head -n 6 <&3
+    exec 3>&-
 
-With less, a large lab may answer `ERR try_later`, drop connections, or crash with exit code 101 while it's serving, starting or stopping. Or it may stop with exit code 0 but log `couldn't save a last snapshot`, and a new build then won't start. No confirmed change is lost. To recover, start the same build on the same folder with 2 GB. Before you upgrade, stop that with SIGTERM, and check that it doesn't log the same again.
+It prints one reply for each request:
 
-## The protocol
-A request is one line of words, so `nc 127.0.0.1 7000` will do as a client. A line with no words is ignored, and any other line that isn't a request closes the connection. **Every line needs its newline, even a file's last.** One without it is never carried out, and if it has any words, it gets `ERR bad_command` when the client closes its sending side, or after a minute. The connection then closes. On 2027-01-07:
+    OK
+    OK
+    OK idle
+    OK working dmm-7 volt-ref 2027-01-05 -2
+    OK holding volt-ref
+    OK idle
 
-    STANDARD volt-ref                       OK
-    INSTRUMENT dmm-7 volt-ref 2027-01-05    OK
-    HELLO ann                               OK idle
-    NEXT                                    OK working dmm-7 volt-ref 2027-01-05 -2
-    DONE dmm-7                              OK holding volt-ref
-    RETURN volt-ref                         OK idle
+Only the `-2` depends on the date. It's the number of days from today until the deadline, and is negative for an overdue instrument. So it's -2 on 2027-01-07, and one lower on each day after that. If you run the example again, the first reply is `ERR exists`, since the standard is still on record.
+
+To type requests by hand, use any client that sends lines, such as `nc 127.0.0.1 7000`. To stop the server, send it SIGTERM, as `kill` does.
+
+**There are no passwords and no encryption,** so listen only where everyone is trusted. Before you run it for a real lab, read "Looking after the server" below.
+
+## Requests
+A request is one line of words, and its reply begins with `OK` or `ERR`. A name is 1 to 64 characters of printable ASCII, with no spaces. A date is written as `2027-01-31`, and days are counted in the machine's time zone, or the one in `TZ`.
+
+A line with no words is ignored, and any other line that isn't a request closes the connection. **Every line needs its newline, even a file's last.** One without it is never carried out, and if it has any words, it gets `ERR bad_command` when the client closes its sending side, or after a minute. The connection then closes.
+
+### The front desk
+The desk doesn't sign in.
 
 | The front desk sends | To |
 |-|-|
@@ -36,7 +60,10 @@ A request is one line of words, so `nc 127.0.0.1 7000` will do as a client. A li
 | `TRACE standard [skip]` | List the remembered jobs on a standard, newest first, as `instrument technician date` |
 | `WAITING` | Count the technicians in line, as `OK n` |
 
-A listing is `OK n of total` and then n lines, 1,000 at most. Paging can skip a row when the queue changes between pages. A name is 1 to 64 characters of printable ASCII, with no spaces.
+A listing is `OK n of total` and then n lines, 1,000 at most. To see a later page, give the number of rows to `skip`. Paging can skip a row when the queue changes between pages.
+
+### Technicians
+A technician signs in first. They have to return their standard before they wait again, and then join the back of the line.
 
 | A technician sends | To |
 |-|-|
@@ -49,28 +76,15 @@ A listing is `OK n of total` and then n lines, 1,000 at most. Paging can skip a 
 
 Each of those is answered with the technician's bench: `OK idle`, `OK working instrument standard deadline days` or `OK holding standard`. A hang-up can go unnoticed behind a flood of input (over 64 KB) sent during a wait, and that technician may then still be given an instrument.
 
-Hanging up releases neither the instrument nor the standard. To clear the bench of a technician who has gone, the desk signs in under their name, on a new connection. `STANDARDS` shows who has what. If the answer is `ERR name_in_use`, their own connection is still open, and has to be closed first.
-
-    HELLO ann                               OK working dmm-7 volt-ref 2027-01-05 -2
-    PUTBACK dmm-7                           OK holding volt-ref
-    RETURN volt-ref                         OK idle
-
-Then hang up, so that they can sign in again. If the instrument is missing or broken, send `WITHDRAW` before `RETURN`, or it may go straight out to someone else.
-
-A refusal is `ERR reason`, and changes nothing. src/refusal.stet explains the reasons, apart from these:
-- `try_later`: the disk is full or failing, or the server is out of room. Nothing has changed.
-- `unsure`: the change may or may not have been saved, and the connection is closed. Check with `HELLO` or a listing, as you would after getting no reply.
-- `stopping`: the server is shutting down.
+### Clearing someone's bench
+Hanging up releases neither the instrument nor the standard. `STANDARDS` shows who has what. To clear the bench of a technician who has gone, the desk opens a new connection and does this:
+1. Send `HELLO` with their name. If the answer is `ERR name_in_use`, their own connection is still open, and has to be closed first.
+2. Send `PUTBACK` with their instrument, if they have one. If it's missing or broken, `WITHDRAW` it now, or it may go straight out to someone else.
+3. Send `RETURN` with their standard.
+4. Hang up, so that they can sign in again.
 
 ### Keeping a standard for a batch
-`MORE` gives the first instrument in `QUEUE` that needs the technician's standard, which may be one that they've just put back. From then on it's like one from `NEXT`.
-
-    NEXT                                    OK working dmm-7 volt-ref 2027-01-05 -2
-    DONE dmm-7                              OK holding volt-ref
-    MORE volt-ref                           OK working dmm-8 volt-ref 2027-01-09 2
-    DONE dmm-8                              OK holding volt-ref
-    MORE volt-ref                           OK holding volt-ref
-    RETURN volt-ref                         OK idle
+After `DONE` or `PUTBACK`, a technician can send `MORE` in place of `RETURN`. It gives the first instrument in `QUEUE` that needs their standard, which may be one that they've just put back. From then on it's like one from `NEXT`.
 
 It's refused as `RETURN` is, and it never waits. It gives nothing, and answers `OK holding standard`, when:
 - No instrument in the queue needs that standard.
@@ -98,10 +112,51 @@ Take care with these:
 - **Repeating an old `CERTIFY` ends a suspension,** so sending yesterday's list of certificates again puts a bad standard back in service.
 - **`REDO` goes by each job's recorded date, even if the clock was wrong.** If it may have been behind, give an earlier `since`.
 
-## What's proved
-The proofs begin once a request is parsed, and trust Stet's libraries, such as server/state_machine, which does the saving. Reading today's date is only tested, and so is passing each saved change and its date to the lab's rules.
+## Errors
+An error is `ERR` and one of these reasons. Nothing has changed, unless the reason is `unsure`.
 
-**Handing out** (src/lab.stet, src/calendar.stet and `apply` in src/records.stet)
+| Reason | What it means |
+|-|-|
+| `bad_command` | The line isn't a request, is longer than 1,024 bytes, or has no newline. The server closes the connection. |
+| `bad_name` | A name is longer than 64 characters, or isn't printable ASCII. |
+| `bad_date` | A date isn't a calendar date in the form `2027-01-31`. |
+| `bad_number` | A listing's `skip` isn't a whole number from 0 up, or is far too large. |
+| `exists` | The lab already has a standard, or an unfinished instrument, by that name. |
+| `full` | The lab would have more than 10,000 standards or 100,000 instruments. |
+| `no_standard` | The lab has no standard by that name. |
+| `no_instrument` | The lab has no unfinished instrument by that name to withdraw. |
+| `on_bench` | The instrument is on a bench, and has to be put back before it's withdrawn. |
+| `in_future` | A `REDO`'s `since` is after today, so its two dates may be swapped. |
+| `too_old` | A job that the `REDO` might have to call back has been dropped to make room. |
+| `no_hello` | Only a technician can send that, so send `HELLO` first. |
+| `signed_in` | This connection has already signed in. |
+| `name_in_use` | That technician is signed in on another connection. |
+| `busy` | The technician can't wait with `NEXT` while they have an instrument or a standard. |
+| `not_yours` | The technician doesn't have that instrument or standard. |
+| `unfinished` | The standard's instrument is still on the bench, so send `DONE` or `PUTBACK` first. |
+| `start_over` | The work began before a `REDO` of its standard, so it has to be put back. |
+| `unfit` | The instrument's standard is lapsed or suspended, so the work can't be accepted now. |
+| `try_later` | The disk is full or failing, or the server is out of room. Send the request again later. |
+| `unsure` | The change may or may not have been saved, and the connection is closed. Check with `HELLO` or a listing, as you would after getting no reply. |
+| `stopping` | The server is shutting down. |
+
+## Looking after the server
+### Memory
+**Give it 2 GB.** That's ample for 10,000 standards, 100,000 instruments and 200,000 remembered jobs at once, all with the longest names. Most of it is only needed while a snapshot of the records is saved, so don't go by what the server uses at other times. `STET_MEMORY` sets its limit, which is otherwise the container's or the machine's, and that much has to be really there.
+
+With less, a large lab may answer `ERR try_later`, drop connections, or crash with exit code 101 while it's serving, starting or stopping. Or it may stop with exit code 0 but log `couldn't save a last snapshot`, and a new build then won't start. No confirmed change is lost. To recover, start the same build on the same folder with 2 GB. Before you upgrade, stop that with SIGTERM, and check that it doesn't log the same again.
+
+### Upgrading
+1. Stop the server with SIGTERM, since a new build won't start on the log that a killed one left. If it was killed, start the old build and stop it properly, or start the new one once with `DATA_NEW_RULES=1`, which runs that log by the new build's rules.
+2. Copy the data folder if you may want to go back, since an older build may not be able to read the records afterwards.
+3. Start the new build on the same folder.
+
+Records from before `CERTIFY` existed open with every standard fit and undated, and no jobs. A `REDO` from before `ERR start_over` existed makes nobody start over.
+
+## What's proved
+Stet's compiler proves these rules for every input, when you run `stet prove`. The proofs begin once a request is parsed, and trust Stet's libraries, such as server/state_machine, which does the saving. Reading today's date is only tested, and so is passing each saved change and its date to the lab's rules.
+
+**Handing out** (src/lab.stet, src/lab/, src/calendar.stet and `apply` in src/records.stet)
 - No instrument is on two benches. One that's on a bench has its own standard there with it, and stays until that technician reports it done or puts it back.
 - An instrument is handed out only if its standard is free, or for `MORE` is already that technician's. The standard stays theirs until they return it.
 - No instrument is handed out, or accepted as done, while its standard is suspended or lapsed. Only `CERTIFY` changes a standard's date or ends its suspension.
@@ -126,7 +181,7 @@ The proofs begin once a request is parsed, and trust Stet's libraries, such as s
 - An instrument only goes to the technician who is first in line, or to a `MORE` that found the line empty. `MORE` takes no place in line.
 - A name that's signed in can't be signed in again. Once a `HELLO` is accepted, the name stays signed in through every request on that connection, accepted or refused, and between them.
 
-**A request** (src/talk.stet)
+**A request** (src/requests.stet and src/talk.stet)
 - The change that a request asks for is made with the names and dates that it gave. That it changes nothing else, and that a listing changes nothing at all, is only tested.
 - A connection only acts as the technician who signed in on it.
 - `DONE`, `MORE` and `REDO` go by the date when the server handles them. `NEXT` goes by the date when the technician's turn comes, however long they waited.
@@ -137,16 +192,17 @@ The proofs begin once a request is parsed, and trust Stet's libraries, such as s
 - Each name is checked as it's read.
 
 ## What's only tested
+These aren't proved. `stet test --scripts` tests them, apart from the slow checks that say to run them by hand.
 - That a technician joins the line as soon as `NEXT` is read, is woken when it's their turn and there's work, even by `CERTIFY` or a clock that's set back, and leaves it on hanging up.
 - That a technician who misses out to a withdrawal or a suspension goes on waiting, in the same place.
 - That a name is free again once its connection ends.
 - That confirmed changes, including withdrawals, suspensions, jobs, who has to start over and what `MORE` gave, survive hang-ups, crashes, power failures and a bad disk, and that none of those leaves half of a `REDO`.
 - That a snapshot and a log from before `CERTIFY`, `MORE` or `ERR start_over` existed still open.
 - That every request gets a reply, that an `ERR` gives the right reason, and that nothing has changed unless it's `ERR unsure`.
-- What the desk is shown: the rows, order and total of each listing, its pages, and the count of those waiting.
-- Parsing, ignoring lines with no words, refusing a line with no newline, and today's date in the lab's time zone.
-- The parts together: src/talk.tests compares the server's replies with a plain model's, through hang-ups, restarts and changes of date.
-- The largest lab, which test/run.stet puts through the built server.
+- That the desk is shown the right rows, order, total and pages in each listing, and the right count of those waiting.
+- That requests are parsed correctly, that a line with no words is ignored and one with no newline is refused, and that today's date is the one in the lab's time zone.
+- That the parts work together. src/main.tests compares the server's replies with a plain model's, through hang-ups, restarts and changes of date.
+- That the largest lab works. test/run.stet puts it through the built server.
 - That adding and withdrawing take about as long whether the standards are fit, lapsed, suspended or out. test/pace.stet times samples, and for a whole import, run `stet build && slow/lapsed_import.py tmp/main`.
 - That a lab at all of its limits keeps serving, and stops cleanly, in 2 GB. This takes several minutes, so run it by hand: `stet build && slow/full_history.py tmp/main`.
 - That a technician whose computer has died can sign in again. This takes four minutes, so run it by hand: `stet build && slow/dead_technicians.py tmp/main`.

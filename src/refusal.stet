@@ -1,4 +1,5 @@
 // Why a request was refused. The client gets "ERR" and the case's name, and nothing has changed.
+// README.md explains each one to users, so add any new case there too.
 pub type Refusal =
   | bad_command    // The line isn't a whole request. The server also closes the connection.
   | bad_name       // A name is too long, or isn't printable ASCII.
